@@ -1,0 +1,14 @@
+# Notes
+
+## Open questions about the spec
+- **What if no level gives the chosen number of groups?** Links with equal levels can take the count from 5 straight to 3. Asked for 4, the package says that it's skipped, and gives that level and its count. It doesn't break the tie, since that would split keys that the spec puts together.
+- **Is a link redundant if a later one makes it needless?** A link is judged once, against the links that came before it. So this report is the one thing that does depend on arrival order.
+
+## Rules that must always hold
+1. The groups at a level are exactly those that I'd get by joining all my links at or below it.
+2. Keys that are together at one level are together at every higher one.
+3. The order in which my links arrive never changes an answer, nor the order of the keys in one.
+4. A link is called redundant exactly when it changes no grouping at any level, so I can throw it away.
+5. The level at which two keys meet, or that gives a number of groups, is the lowest that does.
+6. Sizes and counts agree with the groups that are listed.
+7. A link that's refused changes nothing.
