@@ -1,0 +1,77 @@
+import random
+import thresholds { Groups, Meeting, Outcome }
+import ./model { Link, Model, share_a_group }
+
+// With so few keys and levels, most runs have cycles, repeats and ties.
+type SmallKey = Int where 0 <= it < 7
+type SmallLevel = Int where -2 <= it <= 3
+type Step = add(SmallKey) | link(SmallKey, SmallKey, SmallLevel)
+type Steps = List<Step> where it.size <= 24
+
+test "after each step, every answer is the model's" (steps: Steps, seed: u64) {
+  var groups = Groups<Int, Int>.new(seed), model = Model {}
+  for step in steps {
+    match step {
+      :add(key) => {
+        groups.add(key)
+        model.keys.add(key)
+      }
+      :link(a, b, level) => link_both(edit groups, edit model, Link { a, b, level })
+    }
+
+    expect_same_answers(groups, model, 7)
+  }
+}
+
+test "deeper forests agree with the model" {
+  var rng = random.new(each(0..4))
+  level_count = each(3, 12, 1000)
+  var groups = Groups<Int, Int>.new(u64(rng.below(1000))), model = Model {}
+  for _ in 0..50 {
+    link = Link { a: rng.below(24), b: rng.below(24), level: rng.below(level_count) }
+    link_both(edit groups, edit model, link)
+  }
+
+  expect_same_answers(groups, model, 24)
+}
+
+fn link_both(edit groups: Groups<Int, Int>, edit model: Model, link: Link) {
+  before = copy model
+  model.add_link(link)
+
+  // A link that changes nothing at its own level can't change anything at a higher one.
+  expected: Outcome<Int> = if before.groups(link.level) == model.groups(link.level) {
+    :redundant
+  } else if link.a == link.b {
+    :added_key
+  } else if before.levels()
+        .first_where(level => share_a_group(before.groups(level), link.a, link.b))
+      is some(level) {
+    :lowered(level)
+  } else {
+    :joined
+  }
+
+  expect groups.link(link.a, link.b, link.level) == expected
+}
+
+// Asks about each key from 0 to key_limit, whether or not it was added.
+fn expect_same_answers(groups: Groups<Int, Int>, model: Model, key_limit: Int) {
+  layers = model.layers()
+  expect groups.key_count() == model.keys.size
+  for a in 0..=key_limit {
+    expect groups.has(a) == model.keys.has(a)
+    for b in 0..=key_limit {
+      var meeting: Meeting<Int> = :apart
+      for _, (level, expected) in reverse layers {
+        is_together = share_a_group(expected, a, b)
+        expect groups.are_together(a, b, level) == is_together
+        if is_together {
+          meeting = if a == b { :same_key } else { :at(level) }
+        }
+      }
+
+      expect groups.meeting(a, b) == meeting
+    }
+  }
+}

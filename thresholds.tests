@@ -1,0 +1,55 @@
+import time
+
+test "a lower link is spliced in below the higher ones" {
+  var towns = Groups<Text, Int>.new()
+  expect towns.link("Ash", "Birch", 9) == :joined
+  expect towns.link("Birch", "Cedar", 4) == :joined
+  expect towns.meeting("Ash", "Birch") == :at(9)
+
+  expect towns.link("Ash", "Cedar", 2) == :lowered(9)
+  expect towns.meeting("Ash", "Birch") == :at(4)
+  expect towns.are_together("Ash", "Birch", 4) and not towns.are_together("Ash", "Birch", 3)
+}
+
+test "a link at or above where its keys meet is redundant" {
+  var groups = Groups<Int, Int>.new()
+  _ = groups.link(1, 2, 3)
+  _ = groups.link(2, 3, 5)
+  expect groups.link(3, 1, each(5, 6, Int.max_value())) == :redundant
+  expect groups.meeting(1, 3) == :at(5)
+}
+
+test "linking a key to itself only adds it" {
+  var groups = Groups<Int, Int>.new()
+  expect groups.meeting(1, 1) == :apart
+  expect groups.link(1, 1, 5) == :added_key
+  expect groups.link(1, 1, 0) == :redundant
+  expect groups.meeting(1, 1) == :same_key and groups.are_together(1, 1, Int.min_value())
+}
+
+test "the extreme levels are ordinary ones" {
+  var groups = Groups<Int, F64>.new()
+  expect groups.link(1, 2, F64.infinity()) == :joined
+  expect not groups.are_together(1, 2, F64.max_value())
+  expect groups.link(1, 2, -F64.infinity()) == :lowered(F64.infinity())
+  expect groups.meeting(1, 2) == :at(-F64.infinity())
+}
+
+test "NaN is refused, and adds no key" {
+  nan = 0.0 / 0.0
+  var groups = Groups<Int, F64>.new(), pairs = Groups<Int, (Int, F64)>.new()
+  expect groups.link(1, 2, nan) fails UnorderedLevel {}
+  expect pairs.link(1, 2, (0, nan)) fails UnorderedLevel {}
+  expect groups.key_count() == 0 and pairs.key_count() == 0
+  expect groups.are_together(1, 2, nan) fails UnorderedLevel {}
+}
+
+fn date(text: Str) -> time.Date { time.Date.parse(text) else panic("not a date") }
+
+test "levels can be dates" {
+  var accounts = Groups<Text, time.Date>.new()
+  _ = accounts.link("ann", "a.lee", date("9999-12-31"))
+  _ = accounts.link("a.lee", "al", date("2020-02-29"))
+  expect accounts.link("al", "ann", date("2021-01-01")) == :lowered(date("9999-12-31"))
+  expect accounts.meeting("ann", "a.lee") == :at(date("2021-01-01"))
+}
