@@ -27,6 +27,14 @@ pub type Meeting<Level: Owned> =
   | same_key   // A key is with itself at every level, so none is the lowest.
   | apart      // They're together at no level.
 
+// Where to cut, to get a chosen number of groups.
+pub type Cutoff<Level: Owned> =
+  | at(Level)             // This is the lowest level that has exactly that many.
+  | skipped(Level, Size)  // Tied links take the count past it, to this smaller one at this level.
+  // It's the number of keys, so each has to be alone, and no level is the lowest.
+  | below_every_link
+  | out_of_reach  // It's more than there are keys, or fewer than all the links leave.
+
 // The level is a NaN, or holds one, so it's neither above nor below the others.
 pub data UnorderedLevel {}
 
@@ -58,9 +66,7 @@ pub fn Groups.link(edit self, a: K, b: K, level: Level) -> Outcome<Level> fails 
   }
 
   if @forest.leader(first, level) == @forest.leader(second, level) { return :redundant }
-  before = @forest.meeting_level(first, second)
-  @forest.splice(first, second, level)
-  if before is some(higher) { :lowered(higher) } else { :joined }
+  if @forest.join(first, second, level) is some(higher) { :lowered(higher) } else { :joined }
 }
 
 pub fn Groups.are_together(self, a: K, b: K, level: Level) -> Bool fails UnorderedLevel {
@@ -76,6 +82,20 @@ pub fn Groups.meeting(self, a: K, b: K) -> Meeting<Level> {
   second = @keys.position(b) else return :apart
   if first == second { return :same_key }
   if @forest.meeting_level(first, second) is some(level) { :at(level) } else { :apart }
+}
+
+pub fn Groups.group_count(self, level: Level) -> Size fails UnorderedLevel {
+  check_level(level)
+  @forest.group_count(level)
+}
+
+// Returns the lowest level at which there are `count` groups.
+pub fn Groups.cutoff(self, count: Int) -> Cutoff<Level> {
+  if not 0 <= count <= @keys.size { return :out_of_reach }
+  if count == @keys.size { return :below_every_link }
+  level = @forest.level_with_at_most(count) else return :out_of_reach
+  reached = @forest.group_count(level)
+  if reached == count { :at(level) } else { :skipped(level, reached) }
 }
 
 fn Groups.node_or_add(edit self, key: K) -> Size {

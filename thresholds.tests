@@ -27,6 +27,26 @@ test "linking a key to itself only adds it" {
   expect groups.meeting(1, 1) == :same_key and groups.are_together(1, 1, Int.min_value())
 }
 
+test "a cutoff says when ties skip the count, and when no level gives it" {
+  var groups = Groups<Int, Int>.new()
+  for (a, b, level) in [(1, 2, 10), (3, 4, 20), (4, 5, 20)] { _ = groups.link(a, b, level) }
+  expect groups.cutoff(5) == :below_every_link
+  expect groups.cutoff(4) == :at(10)
+  expect groups.cutoff(3) == :skipped(20, 2)
+  expect groups.cutoff(2) == :at(20)
+  expect groups.cutoff(each(Int.min_value(), 0, 1, 6, Int.max_value())) == :out_of_reach
+
+  // A lower link breaks the tie.
+  _ = groups.link(3, 5, 15)
+  expect groups.cutoff(3) == :at(15)
+}
+
+test "with no keys there are no groups" {
+  groups = Groups<Int, Int>.new()
+  expect groups.group_count(0) == 0
+  expect groups.cutoff(0) == :below_every_link and groups.cutoff(1) == :out_of_reach
+}
+
 test "the extreme levels are ordinary ones" {
   var groups = Groups<Int, F64>.new()
   expect groups.link(1, 2, F64.infinity()) == :joined
@@ -42,6 +62,7 @@ test "NaN is refused, and adds no key" {
   expect pairs.link(1, 2, (0, nan)) fails UnorderedLevel {}
   expect groups.key_count() == 0 and pairs.key_count() == 0
   expect groups.are_together(1, 2, nan) fails UnorderedLevel {}
+  expect groups.group_count(nan) fails UnorderedLevel {}
 }
 
 fn date(text: Str) -> time.Date { time.Date.parse(text) else panic("not a date") }

@@ -1,5 +1,5 @@
 import random
-import thresholds { Groups, Meeting, Outcome }
+import thresholds { Cutoff, Groups, Meeting, Outcome }
 import ./model { Link, Model, share_a_group }
 
 // With so few keys and levels, most runs have cycles, repeats and ties.
@@ -59,6 +59,9 @@ fn link_both(edit groups: Groups<Int, Int>, edit model: Model, link: Link) {
 fn expect_same_answers(groups: Groups<Int, Int>, model: Model, key_limit: Int) {
   layers = model.layers()
   expect groups.key_count() == model.keys.size
+  for (level, expected) in layers { expect groups.group_count(level) == expected.size }
+  for count in -1..=key_limit + 1 { expect groups.cutoff(count) == cutoff_in(layers, count) }
+
   for a in 0..=key_limit {
     expect groups.has(a) == model.keys.has(a)
     for b in 0..=key_limit {
@@ -74,4 +77,11 @@ fn expect_same_answers(groups: Groups<Int, Int>, model: Model, key_limit: Int) {
       expect groups.meeting(a, b) == meeting
     }
   }
+}
+
+fn cutoff_in(layers: [(Int, List<List<Int>>)], count: Int) -> Cutoff<Int> {
+  if count > layers[0].1.size { return :out_of_reach }
+  if count == layers[0].1.size { return :below_every_link }
+  (level, groups) = layers.first_where(layer => layer.1.size <= count) else return :out_of_reach
+  if groups.size == count { :at(level) } else { :skipped(level, groups.size) }
 }
