@@ -3,6 +3,10 @@
 // Each node has a random rank, and its edge leads to a node that outranks it. To find the leader of
 // a node's group at some level, follow edges for as long as they're at or below that level. Two
 // nodes are together exactly when they have the same leader.
+//
+// Levels rise strictly along every path. So an edge always leads straight to the leader at its own
+// level, and everything below it is in that group by then. That keeps paths to about ln(n) edges,
+// and makes a group's size a sum over its leader's children.
 import splitmix
 import ./tally { Tally }
 
@@ -12,17 +16,20 @@ type Node<Level: Owned> { rank: u64, edge: Edge<Level>? }
 pub type Forest<Level: Ordered + Copy + Owned> {
   random_state: u64,
   nodes: List<Node<Level>>,
+  // Each node's children, by their levels and then their numbers, with the sizes of their subtrees.
+  children: List<Tally<(Level, Int)>>,
   // The number of edges at each level. Each edge makes one group out of two.
   merges: Tally<Level>,
 }
 
 pub fn Forest.new(seed: u64) -> Forest<Level> {
-  Forest { random_state: seed, nodes: [], merges: Tally() }
+  Forest { random_state: seed, nodes: [], children: [], merges: Tally() }
 }
 
 // Adds a node that's alone at every level. Nodes are numbered from 0.
 pub fn Forest.add_node(edit self) {
   @nodes.push(Node { rank: splitmix.next(edit @random_state), edge: none })
+  @children.push(Tally())
 }
 
 pub fn Forest.leader(self, node: Size, level: Level) -> Size {
@@ -44,6 +51,26 @@ pub fn Forest.meeting_level(self, a: Size, b: Size) -> Level? {
   }
 
   highest
+}
+
+pub fn Forest.group_size(self, node: Size, level: Level) -> Size {
+  1 + @children[@leader(node, level)].total_up_to((level, Int.max_value()))
+}
+
+// Returns the lowest level at which a node's group has more than `size` members, if there is one.
+pub fn Forest.level_with_more_than(self, node: Size, size: Size) -> Level? {
+  require size > 0
+
+  var at = node, entered: Level? = none
+  loop {
+    if @children[at].key_reaching(size) is some((level, _)) {
+      // The node may have entered this group only after it reached that size.
+      return if entered is some(later) and level < later { later } else { level }
+    }
+
+    edge = try @nodes[at].edge
+    (at, entered) = (edge.parent, edge.level)
+  }
 }
 
 pub fn Forest.group_count(self, level: Level) -> Size { @nodes.size - @merges.total_up_to(level) }
@@ -68,21 +95,58 @@ pub fn Forest.join(edit self, a: Size, b: Size, level: Level) -> Level? {
 //
 // This zips their paths together, from the bottom up. The link that's still pending moves along an
 // edge that's no higher than itself. It takes the place of a higher one, which becomes pending.
+//
+// Only nodes on those paths change size. Each is reached after all that it outranks, so its size is
+// final by then.
 fn Forest.splice(edit self, a: Size, b: Size, level: Level) -> Level? {
   var lower = a, upper = b, pending = level
   while lower != upper {
     if @outranks(lower, upper) { swap(edit lower, edit upper) }
     if @nodes[lower].edge is some(edge) and edge.level <= pending {
-      lower = edge.parent
+      parent = edge.parent
+      @record_size(lower)
+      lower = parent
       continue
     }
 
-    replacement = Edge { parent: @leader(upper, pending), level: pending }
-    displaced = try replace(edit @nodes[lower].edge, replacement)
+    // From the pending level up, `lower` no longer leads, so it hands over the children there.
+    while @children[lower].last_key() is some((child_level, child)) and pending <= child_level {
+      _ = @reattach(child, upper, child_level)
+    }
+
+    displaced = @reattach(lower, upper, pending) else {
+      @record_sizes_from(upper)
+      return none
+    }
+
     (lower, pending) = (displaced.parent, displaced.level)
   }
 
   pending
+}
+
+// Gives a node an edge to the leader of `target` at some level, and returns the edge that it had.
+fn Forest.reattach(edit self, node: Size, target: Size, level: Level) -> Edge<Level>? {
+  replacement = Edge { parent: @leader(target, level), level }
+  displaced = replace(edit @nodes[node].edge, replacement)
+  if displaced is some(edge) { @children[edge.parent].put((edge.level, node), 0) }
+  @record_size(node)
+  displaced
+}
+
+// Writes the size of a node's subtree in its parent's list of children.
+fn Forest.record_size(edit self, node: Size) {
+  edge = @nodes[node].edge else return
+  size = 1 + @children[node].total()
+  @children[edge.parent].put((edge.level, node), size)
+}
+
+fn Forest.record_sizes_from(edit self, node: Size) {
+  var at = node
+  while @nodes[at].edge?.parent is some(parent) {
+    @record_size(at)
+    at = parent
+  }
 }
 
 fn Forest.outranks(self, a: Size, b: Size) -> Bool {

@@ -42,6 +42,11 @@ pub fn Tally.key_reaching(self, goal: Size) -> K? {
   if goal <= reached { branch.key } else { branch.right.key_reaching(goal - reached) }
 }
 
+pub fn Tally.last_key(self) -> K? {
+  branch = try @root
+  branch.right.last_key() else branch.key
+}
+
 // Sets a key's weight. A weight of 0 removes the key.
 pub fn Tally.put(edit self, key: K, weight: Size) {
   edit branch = @root else {

@@ -42,6 +42,7 @@ fn expect_weights(tally: Tally<Int>, weights: [Int]) {
     expect tally.weight(key) == weight and tally.total_up_to(key) == total
   }
 
+  expect tally.last_key() == weights.find_last_where(weight => weight > 0)
   expect tally.total() == total and tally.key_reaching(total + 1) is none
 }
 

@@ -35,6 +35,9 @@ pub type Cutoff<Level: Owned> =
   | below_every_link
   | out_of_reach  // It's more than there are keys, or fewer than all the links leave.
 
+// From this level up, a group has at least this many keys.
+pub data Growth<Level: Owned> { level: Level, size: Size }
+
 // The level is a NaN, or holds one, so it's neither above nor below the others.
 pub data UnorderedLevel {}
 
@@ -82,6 +85,25 @@ pub fn Groups.meeting(self, a: K, b: K) -> Meeting<Level> {
   second = @keys.position(b) else return :apart
   if first == second { return :same_key }
   if @forest.meeting_level(first, second) is some(level) { :at(level) } else { :apart }
+}
+
+// Returns the number of keys in a key's group, counting itself, or none for an unknown key.
+pub fn Groups.group_size(self, key: K, level: Level) -> Size? fails UnorderedLevel {
+  check_level(level)
+  @forest.group_size(try @keys.position(key), level)
+}
+
+// Returns each level at which a key's group grows, from the lowest, with its size there. Below them
+// all, the key is alone. Returns none for an unknown key.
+pub fn Groups.growth(self, key: K) -> List<Growth<Level>>? {
+  node = try @keys.position(key)
+  var steps = List<Growth<Level>>(), size: Size = 1
+  while @forest.level_with_more_than(node, size) is some(level) {
+    size = @forest.group_size(node, level)
+    steps.push(Growth { level, size })
+  }
+
+  steps
 }
 
 pub fn Groups.group_count(self, level: Level) -> Size fails UnorderedLevel {

@@ -41,6 +41,16 @@ test "a cutoff says when ties skip the count, and when no level gives it" {
   expect groups.cutoff(3) == :at(15)
 }
 
+test "a group's growth has one step for each level, however many links tie there" {
+  var groups = Groups<Int, Int>.new(each(0, 1, 2, 3))
+  for (a, b, level) in [(4, 5, 1), (3, 4, 7), (1, 3, 7), (1, 2, 2)] { _ = groups.link(a, b, level) }
+  groups.add(6)
+  expect groups.growth(1) == [Growth { level: 2, size: 2 }, Growth { level: 7, size: 5 }]
+  expect groups.group_size(1, 1) == 1 and groups.group_size(1, 6) == 2
+  expect groups.growth(6) == [] and groups.group_size(6, 9) == 1
+  expect groups.growth(7) is none and groups.group_size(7, 9) is none
+}
+
 test "with no keys there are no groups" {
   groups = Groups<Int, Int>.new()
   expect groups.group_count(0) == 0
@@ -62,6 +72,7 @@ test "NaN is refused, and adds no key" {
   expect pairs.link(1, 2, (0, nan)) fails UnorderedLevel {}
   expect groups.key_count() == 0 and pairs.key_count() == 0
   expect groups.are_together(1, 2, nan) fails UnorderedLevel {}
+  expect groups.group_size(1, nan) fails UnorderedLevel {}
   expect groups.group_count(nan) fails UnorderedLevel {}
 }
 

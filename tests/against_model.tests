@@ -1,5 +1,5 @@
 import random
-import thresholds { Cutoff, Groups, Meeting, Outcome }
+import thresholds { Cutoff, Groups, Growth, Meeting, Outcome }
 import ./model { Link, Model, share_a_group }
 
 // With so few keys and levels, most runs have cycles, repeats and ties.
@@ -64,6 +64,12 @@ fn expect_same_answers(groups: Groups<Int, Int>, model: Model, key_limit: Int) {
 
   for a in 0..=key_limit {
     expect groups.has(a) == model.keys.has(a)
+    expect groups.growth(a) == growth_in(layers, a)
+    for (level, expected) in layers {
+      group = expected.first_where(each => each.has(a))
+      expect groups.group_size(a, level) == group?.size
+    }
+
     for b in 0..=key_limit {
       var meeting: Meeting<Int> = :apart
       for _, (level, expected) in reverse layers {
@@ -84,4 +90,14 @@ fn cutoff_in(layers: [(Int, List<List<Int>>)], count: Int) -> Cutoff<Int> {
   if count == layers[0].1.size { return :below_every_link }
   (level, groups) = layers.first_where(layer => layer.1.size <= count) else return :out_of_reach
   if groups.size == count { :at(level) } else { :skipped(level, groups.size) }
+}
+
+fn growth_in(layers: [(Int, List<List<Int>>)], key: Int) -> List<Growth<Int>>? {
+  var steps = List<Growth<Int>>()
+  for (level, groups) in layers {
+    group = try groups.first_where(each => each.has(key))
+    if group.size > (steps.last()?.size else 1) { steps.push(Growth { level, size: group.size }) }
+  }
+
+  steps
 }

@@ -1,0 +1,45 @@
+import random
+
+// The answers are compared with a model in tests/. These tests are about the shape that they, and
+// the speed, rely on.
+
+fn forest_of(size: Size, links: [(Int, Int, Int)], seed: u64) -> Forest<Int> {
+  var forest = Forest<Int>.new(seed)
+  for _ in 0..size { forest.add_node() }
+  for (a, b, level) in links {
+    if forest.leader(a, level) != forest.leader(b, level) { _ = forest.join(a, b, level) }
+  }
+
+  forest
+}
+
+test "levels rise along each path, and each recorded size is right" (seed: u64, spread: u8) {
+  var rng = random.new(seed), sizes = List.filled(60, 0)
+  links = List.filled_by(150, _ => (rng.below(60), rng.below(60), rng.below(Int(spread) + 1)))
+  forest = forest_of(60, links, seed)
+  for start in 0..60 {
+    var at = start
+    sizes[at] += 1
+    while forest.nodes[at].edge is some(edge) {
+      if forest.nodes[edge.parent].edge is some(next) { expect edge.level < next.level }
+      at = edge.parent
+      sizes[at] += 1
+    }
+  }
+
+  for node, size in sizes {
+    expect forest.children[node].total() == size - 1
+    edge = forest.nodes[node].edge else continue
+    expect forest.children[edge.parent].weight((edge.level, node)) == size
+  }
+}
+
+test "a long chain makes a shallow forest, whether its levels rise, fall or tie" {
+  slope = each(1, -1, 0)
+  forest = forest_of(2000, List.filled_by(1999, i => (i, i + 1, slope * i)), 0)
+  for start in 0..2000 {
+    var at = start, depth = 0
+    while forest.nodes[at].edge is some(edge) { (at, depth) = (edge.parent, depth + 1) }
+    expect depth <= 20
+  }
+}
