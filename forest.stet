@@ -17,7 +17,7 @@ pub type Forest<Level: Ordered + Copy + Owned> {
   random_state: u64,
   nodes: List<Node<Level>>,
   // Each node's children, by their levels and then their numbers, with the sizes of their subtrees.
-  children: List<Tally<(Level, Int)>>,
+  children: List<Tally<(Level, Size)>>,
   // The number of edges at each level. Each edge makes one group out of two.
   merges: Tally<Level>,
 }
@@ -53,8 +53,21 @@ pub fn Forest.meeting_level(self, a: Size, b: Size) -> Level? {
   highest
 }
 
+// Returns the members of a node's group, in no particular order.
+pub fn Forest.group(self, node: Size, level: Level) -> List<Size> {
+  var members: List<Size> = [@leader(node, level)], found = List<(Level, Size)>(), done = 0
+  while done < members.size {
+    found.clear()
+    @children[members[done]].list_up_to((level, @nodes.size), edit found)
+    for (_, child) in found { members.push(child) }
+    done += 1
+  }
+
+  members
+}
+
 pub fn Forest.group_size(self, node: Size, level: Level) -> Size {
-  1 + @children[@leader(node, level)].total_up_to((level, Int.max_value()))
+  1 + @children[@leader(node, level)].total_up_to((level, @nodes.size))
 }
 
 // Returns the lowest level at which a node's group has more than `size` members, if there is one.

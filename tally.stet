@@ -42,6 +42,15 @@ pub fn Tally.key_reaching(self, goal: Size) -> K? {
   if goal <= reached { branch.key } else { branch.right.key_reaching(goal - reached) }
 }
 
+// Appends the keys that are at or below a limit, in order.
+pub fn Tally.list_up_to(self, limit: K, edit out: List<K>) {
+  branch = @root else return
+  branch.left.list_up_to(limit, edit out)
+  if limit < branch.key { return }
+  out.push(branch.key)
+  branch.right.list_up_to(limit, edit out)
+}
+
 pub fn Tally.last_key(self) -> K? {
   branch = try @root
   branch.right.last_key() else branch.key

@@ -40,6 +40,10 @@ fn expect_weights(tally: Tally<Int>, weights: [Int]) {
     for goal in total + 1..=total + weight { expect tally.key_reaching(goal) == key }
     total += weight
     expect tally.weight(key) == weight and tally.total_up_to(key) == total
+
+    var listed = List<Int>()
+    tally.list_up_to(key, edit listed)
+    expect listed == List.filled_by(key + 1, each => each).filter(each => weights[each] > 0)
   }
 
   expect tally.last_key() == weights.find_last_where(weight => weight > 0)

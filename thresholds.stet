@@ -87,6 +87,29 @@ pub fn Groups.meeting(self, a: K, b: K) -> Meeting<Level> {
   if @forest.meeting_level(first, second) is some(level) { :at(level) } else { :apart }
 }
 
+// Returns the keys in a key's group, in ascending order, or none for an unknown key.
+pub fn Groups.group(self, key: K, level: Level) -> List<K>? fails UnorderedLevel {
+  check_level(level)
+  members = @forest.group(try @keys.position(key), level)
+  var keys: List<K> = members.map(node => @keys.key_at(node))
+  keys.sort()
+  keys
+}
+
+// Returns all the groups at a level. Each is in ascending order, and so are their first keys.
+pub fn Groups.all_groups(self, level: Level) -> List<List<K>> fails UnorderedLevel {
+  check_level(level)
+  var by_leader = List.filled(@keys.size, List<K>())
+  for node in 0..@keys.size {
+    by_leader[@forest.leader(node, level)].push(@keys.key_at(node))
+  }
+
+  by_leader.retain(group => not group.is_empty())
+  for edit group in by_leader { group.sort() }
+  by_leader.sort()
+  by_leader
+}
+
 // Returns the number of keys in a key's group, counting itself, or none for an unknown key.
 pub fn Groups.group_size(self, key: K, level: Level) -> Size? fails UnorderedLevel {
   check_level(level)

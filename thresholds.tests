@@ -11,6 +11,15 @@ test "a lower link is spliced in below the higher ones" {
   expect towns.are_together("Ash", "Birch", 4) and not towns.are_together("Ash", "Birch", 3)
 }
 
+test "groups are listed in the order of their keys" {
+  var names = Groups<Text, Int>.new()
+  _ = names.link("zoe", "kim", 1)
+  names.add("max")
+  _ = names.link("kim", "abe", 2)
+  expect names.group("zoe", 2) == ["abe", "kim", "zoe"]
+  expect names.all_groups(1) == [["abe"], ["kim", "zoe"], ["max"]]
+}
+
 test "a link at or above where its keys meet is redundant" {
   var groups = Groups<Int, Int>.new()
   _ = groups.link(1, 2, 3)
@@ -53,7 +62,7 @@ test "a group's growth has one step for each level, however many links tie there
 
 test "with no keys there are no groups" {
   groups = Groups<Int, Int>.new()
-  expect groups.group_count(0) == 0
+  expect groups.group_count(0) == 0 and groups.all_groups(0) == [] and groups.group(1, 0) is none
   expect groups.cutoff(0) == :below_every_link and groups.cutoff(1) == :out_of_reach
 }
 
@@ -73,6 +82,8 @@ test "NaN is refused, and adds no key" {
   expect groups.key_count() == 0 and pairs.key_count() == 0
   expect groups.are_together(1, 2, nan) fails UnorderedLevel {}
   expect groups.group_size(1, nan) fails UnorderedLevel {}
+  expect groups.group(1, nan) fails UnorderedLevel {}
+  expect groups.all_groups(nan) fails UnorderedLevel {}
   expect groups.group_count(nan) fails UnorderedLevel {}
 }
 

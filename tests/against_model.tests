@@ -23,6 +23,25 @@ test "after each step, every answer is the model's" (steps: Steps, seed: u64) {
   }
 }
 
+test "any order of the same links gives the same answers, with or without the redundant ones" (
+  steps: Steps,
+  seed: u64,
+) {
+  var first = Groups<Int, Int>.new(), model = Model {}, needed = List<Link>()
+  for step in steps {
+    :link(a, b, level) = step else continue
+    model.add_link(Link { a, b, level })
+    if first.link(a, b, level) != :redundant { needed.push(Link { a, b, level }) }
+  }
+
+  var rng = random.new(seed), links = copy each(model.links, needed)
+  rng.shuffle(edit links)
+  var second = Groups<Int, Int>.new(seed)
+  for link in links { _ = second.link(link.b, link.a, link.level) }
+  expect_same_answers(first, model, 7)
+  expect_same_answers(second, model, 7)
+}
+
 test "deeper forests agree with the model" {
   var rng = random.new(each(0..4))
   level_count = each(3, 12, 1000)
@@ -59,7 +78,10 @@ fn link_both(edit groups: Groups<Int, Int>, edit model: Model, link: Link) {
 fn expect_same_answers(groups: Groups<Int, Int>, model: Model, key_limit: Int) {
   layers = model.layers()
   expect groups.key_count() == model.keys.size
-  for (level, expected) in layers { expect groups.group_count(level) == expected.size }
+  for (level, expected) in layers {
+    expect groups.all_groups(level) == expected and groups.group_count(level) == expected.size
+  }
+
   for count in -1..=key_limit + 1 { expect groups.cutoff(count) == cutoff_in(layers, count) }
 
   for a in 0..=key_limit {
@@ -67,7 +89,7 @@ fn expect_same_answers(groups: Groups<Int, Int>, model: Model, key_limit: Int) {
     expect groups.growth(a) == growth_in(layers, a)
     for (level, expected) in layers {
       group = expected.first_where(each => each.has(a))
-      expect groups.group_size(a, level) == group?.size
+      expect groups.group(a, level) == group and groups.group_size(a, level) == group?.size
     }
 
     for b in 0..=key_limit {
