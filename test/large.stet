@@ -1,0 +1,115 @@
+// Builds large structures of awkward shapes, times them, and checks their answers against an
+// ordinary union-find that's given the links in sorted order. The argument is the number of keys.
+import random
+import thresholds { Groups, UnorderedLevel }
+
+type Shape = random | ties | rising_chain | falling_chain | star | two_stars
+data Link { a: Int, b: Int, level: Int }
+
+fn links_for(shape: Shape, keys: Size) -> List<Link> {
+  var rng = random.new(7)
+  match shape {
+    :random => List.filled_by(4 * keys, _ => random_link(edit rng, keys, 1_000_000_000))
+    :ties => List.filled_by(4 * keys, _ => random_link(edit rng, keys, 10))
+    :rising_chain => List.filled_by(keys - 1, i => Link { a: i, b: i + 1, level: i })
+    :falling_chain => List.filled_by(keys - 1, i => Link { a: i, b: i + 1, level: -i })
+    :star => List.filled_by(keys - 1, i => Link { a: 0, b: i + 1, level: rng.below(keys) })
+    // Their levels interleave, and the link between their centers is lowered through them all.
+    :two_stars => List.filled_by(keys - 2, i => Link { a: i % 2, b: i + 2, level: i })
+      + List.filled_by(keys, i => Link { a: 0, b: 1, level: keys - i })
+  }
+}
+
+fn random_link(edit rng: random.Rng, keys: Size, levels: Int) -> Link {
+  Link { a: rng.below(keys), b: rng.below(keys), level: rng.below(levels) }
+}
+
+type UnionFind { parents: List<Int>, sizes: List<Int>, count: Int }
+
+fn UnionFind.root(self, key: Int) -> Int {
+  var at = key
+  while @parents[at] != at { at = @parents[at] }
+  at
+}
+
+fn UnionFind.join(edit self, a: Int, b: Int) {
+  var small = @root(a), large = @root(b)
+  if small == large { return }
+  if @sizes[small] > @sizes[large] { swap(edit small, edit large) }
+  @parents[small] = large
+  @sizes[large] += @sizes[small]
+  @count -= 1
+}
+
+data WrongAnswer { shape: Shape, level: Int }
+
+// Compares the answers at ten levels, from the lowest link's to the highest's.
+fn check(shape: Shape, groups: Groups<Int, Int>, links: [Link]) {
+  keys = groups.key_count()
+  sorted = links.sorted_by(link => link.level)
+  var plain = UnionFind {
+    parents: List.filled_by(keys, key => key),
+    sizes: List.filled(keys, 1),
+    count: keys,
+  }
+
+  var done = 0, last_merge = 0
+  for step in 0..10 {
+    level = sorted[(sorted.size - 1) * step / 9].level
+    while sorted.get(done) is some(link) and link.level <= level {
+      before = plain.count
+      plain.join(link.a, link.b)
+      if plain.count < before { last_merge = link.level }
+      done += 1
+    }
+
+    is_right = groups.group_count(level) == plain.count
+      and groups.cutoff(plain.count) == :at(last_merge)
+      and groups.group(0, level)
+        == List.filled_by(keys, key => key).filter(key => plain.root(key) == plain.root(0))
+    if not is_right { fail WrongAnswer { shape, level } }
+    for key in 0..keys by 7 {
+      root = plain.root(key)
+      if groups.group_size(key, level) != plain.sizes[root]
+          or not groups.are_together(key, root, level) {
+        fail WrongAnswer { shape, level }
+      }
+    }
+  }
+}
+
+// Returns the average time for one of `count` calls.
+fn time_each(count: Size, call: fn(Int) -> Int fails UnorderedLevel) -> Text {
+  start = Clock.monotonic()
+  var total = 0
+  for i in 0..count { total += call(i) }
+  elapsed = (Clock.monotonic() - start).float_seconds()
+  if total < 0 {
+    panic("the total is only there so that the calls aren't optimized away")
+  }
+
+  "{(elapsed * 1e6 / F64(count)).to_fixed(2)} us"
+}
+
+fn main() {
+  keys = if Env.args() is [arg] {
+    arg.to_int() else panic("expected a number of keys")
+  } else {
+    100_000
+  }
+
+  for shape in Shape.all {
+    links = links_for(shape, keys)
+    var groups = Groups<Int, Int>.new()
+    for key in 0..keys { groups.add(key) }
+    link = time_each(
+      links.size,
+      i => Int(groups.link(links[i].a, links[i].b, links[i].level) == :joined),
+    )
+    meeting = time_each(keys, key => Int(groups.meeting(key, key * 7919 % keys) == :apart))
+    size = time_each(keys, key => groups.group_size(key, links[key % links.size].level) else 0)
+    cutoff = time_each(keys, key => Int(groups.cutoff(key * 7919 % keys) == :out_of_reach))
+    Console.print("{shape}: link {link}, meeting {meeting}, group_size {size}, cutoff {cutoff}")
+    check(shape, groups, links)
+  }
+}
