@@ -12,3 +12,8 @@
 5. The level at which two keys meet, or that gives a number of groups, is the lowest that does.
 6. Sizes and counts agree with the groups that are listed.
 7. A link that's refused changes nothing.
+
+## Other rules
+- A key counts at every level once it has been added, even below its lowest link, where it's a group of one.
+- A key that was never added is together with nothing, not even itself, and `meeting` says `:apart`.
+- Infinities are ordinary levels. So are 0.0 and -0.0, which are the same level, and an answer may spell it either way.

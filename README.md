@@ -1,3 +1,48 @@
 # thresholds
 
-Disjoint sets in which every union has a level. SPEC.md says what it's for.
+Disjoint sets in which every union has a level, such as a distance or a date. Add links in any order, and ask at any time who is together at any level. To try another cutoff for duplicates or clusters, you just ask again.
+
+Add it to a Stet program with `stet add PATH/TO/THIS/FOLDER local/thresholds`.
+
+```stet
+import local/thresholds { Groups }
+
+fn main() {
+  var towns = Groups<Text, Int>.new()
+  _ = towns.link("Ash", "Birch", 9)
+  _ = towns.link("Birch", "Cedar", 4)
+  Console.print("{towns.all_groups(5)}")  // [["Ash"], ["Birch", "Cedar"]]
+
+  Console.print("{towns.link("Ash", "Cedar", 2)}")  // lowered(9)
+  Console.print("{towns.link("Ash", "Birch", 7)}")  // redundant
+  Console.print("{towns.meeting("Ash", "Birch")}")  // at(4)
+  Console.print("{towns.cutoff(2)}")  // at(2)
+}
+```
+
+Keys and levels can be of any types that have `<`, except that a key can't be a float. demo/main.stet is a longer example.
+
+| Call | What it does |
+|-|-|
+| `link(a, b, level)` | Puts two keys together from that level up, and adds them if they're new. Returns `:joined`, `:lowered(old_level)` or `:redundant`, or `:added_key` for a new key that's linked to itself. |
+| `add(key)` | Adds a key that has no links yet. `has(key)` and `key_count()` say what's there. |
+| `are_together(a, b, level)` | Says whether two keys are in one group. |
+| `meeting(a, b)` | The lowest level at which they are: `:at(level)`, `:apart` or `:same_key`. |
+| `group(key, level)` | A key's group, sorted. |
+| `group_size(key, level)` | Its size, without listing it. |
+| `growth(key)` | Each level at which a key's group grows, with its size there. |
+| `all_groups(level)` | Every group, sorted. |
+| `group_count(level)` | How many there are, without listing them. |
+| `cutoff(count)` | The lowest level that has that many groups: `:at(level)`, or `:skipped(level, fewer)` if tied links jump past it, or `:below_every_link` or `:out_of_reach`. |
+
+A key that was never added is in no group, so `group`, `group_size` and `growth` return none for it. A call that's given NaN as a level fails with `UnorderedLevel`, and changes nothing. Links can't be removed.
+
+## Speed
+The groups are kept as a forest with one node for each key, in which a lower link is spliced by zipping two paths together. Links aren't stored, so memory depends only on the number of keys.
+
+With a million keys, a link takes 1 to 6 microseconds on average, and `meeting`, `group_size` and `cutoff` take under 2. One link may take much longer, if it moves a large group. A call that returns a list also takes time to fill and sort it. To measure these, build test/large.stet and run it with a number of keys.
+
+The forest stays shallow because its nodes are ranked at random. If your links come from someone who might want to slow you down, give `Groups.new` a secret seed. It changes no answer.
+
+## What's tested
+Every call is compared with a model that keeps all the links and starts over for each question, on generated links with ties, repeats and cycles, in shuffled orders. Inputs of 100,000 keys are compared with an ordinary union-find.
