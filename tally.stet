@@ -1,6 +1,8 @@
 // A sorted map from keys to positive weights, which also adds up the weights below any key. It's an
 // AVL tree in which each branch keeps its total, so a call takes logarithmic time.
 
+part proofs/tally
+
 pub type Tally<K: Ordered + Copy + Owned> { root: Box<Branch<K>>? }
 
 type Branch<K: Ordered + Copy + Owned> {
@@ -18,6 +20,8 @@ pub fn Tally.total(self) -> Size { @root?.total else 0 }
 
 // Returns 0 for a key that isn't there.
 pub fn Tally.weight(self, key: K) -> Size {
+  claim if @is_valid() and key == key { result == @weight_of(key) }
+
   branch = @root else return 0
   if key < branch.key { return branch.left.weight(key) }
   if branch.key < key { return branch.right.weight(key) }
@@ -26,6 +30,8 @@ pub fn Tally.weight(self, key: K) -> Size {
 
 // Adds up the weights of the keys that are at or below a limit.
 pub fn Tally.total_up_to(self, limit: K) -> Size {
+  claim if @is_valid() and limit == limit { result == @sum_up_to(limit) }
+
   branch = @root else return 0
   if limit < branch.key { return branch.left.total_up_to(limit) }
   branch.left.total() + branch.weight + branch.right.total_up_to(limit)
@@ -33,7 +39,19 @@ pub fn Tally.total_up_to(self, limit: K) -> Size {
 
 // Returns the lowest key at which the running total is at least `goal`.
 pub fn Tally.key_reaching(self, goal: Size) -> K? {
+  claim if @is_valid() and goal > 0 {
+    every key: K {
+      (@sum_up_to(key) >= goal) == (result is some(lowest) and lowest <= key)
+    }
+  }
+
   branch = try @root
+  prove every key: K {
+    if @is_valid() { branch.splits_at(key) }
+  } by {
+    splits(self, key)
+  }
+
   if branch.left.root is not none and goal <= branch.left.total() {
     return branch.left.key_reaching(goal)
   }
@@ -44,6 +62,13 @@ pub fn Tally.key_reaching(self, goal: Size) -> K? {
 
 // Appends the keys that are at or below a limit, in order.
 pub fn Tally.list_up_to(self, limit: K, edit out: List<K>) {
+  claim if @is_valid() and limit == limit {
+    every key: K {
+      out.count(each => each == key)
+        == (old out).count(each => each == key) + Int(key <= limit and @weight_of(key) > 0)
+    }
+  }
+
   branch = @root else return
   branch.left.list_up_to(limit, edit out)
   if limit < branch.key { return }
@@ -52,12 +77,21 @@ pub fn Tally.list_up_to(self, limit: K, edit out: List<K>) {
 }
 
 pub fn Tally.last_key(self) -> K? {
+  claim if @is_valid() and result is some(last) { @weight_of(last) > 0 }
+  claim every key: K {
+    if @is_valid() and @weight_of(key) > 0 { result is some(last) and key <= last }
+  }
+
   branch = try @root
   branch.right.last_key() else branch.key
 }
 
 // Sets a key's weight. A weight of 0 removes the key.
 pub fn Tally.put(edit self, key: K, weight: Size) {
+  claim if (old self).is_valid() and key == key {
+    @is_valid() and @is_changed(old self, key, weight - (old self).weight_of(key))
+  }
+
   edit branch = @root else {
     if weight > 0 {
       @root =
@@ -85,6 +119,14 @@ pub fn Tally.put(edit self, key: K, weight: Size) {
 
 // Removes the highest key, and returns it with its weight.
 fn Tally.pop_last(edit self) -> (K, Size)? {
+  claim (result is none) == (old @root is none)
+  claim if result is none { @root is none }
+  claim if (old self).is_valid() and result is some((key, weight)) {
+    @is_valid() and weight > 0 and @is_changed(old self, key, -weight) and every other: K {
+      if @weight_of(other) > 0 { other < key }
+    }
+  }
+
   edit branch = try @root
   if branch.right.pop_last() is some(last) {
     @rebalance()
@@ -106,6 +148,8 @@ fn Tally.tilt(self) -> Int {
 
 // Mends the root after a change to its weight, or to one key below it.
 fn Tally.rebalance(edit self) {
+  claim if (old self).is_valid_below() { @is_valid() and @is_same(old self) }
+
   tilt = @tilt()
   edit branch = @root else return
   if tilt > 1 {
@@ -120,8 +164,14 @@ fn Tally.rebalance(edit self) {
 }
 
 fn Tally.rotate_left(edit self) {
+  claim if (old self).is_valid_below() { @is_valid() and @is_same(old self) }
+
   var top = @root.take() else panic("a tilted tree has a root")
   var risen = top.right.root.take() else panic("a tree's taller side has a root")
+  prove if (old self).is_valid_below() { top.key < risen.key } by {
+    prove (old self).root is some(branch) and branch.right.weight_of(risen.key) > 0
+  }
+
   swap(edit top.right, edit risen.left)
   top.refresh()
   risen.left.root = top
@@ -130,8 +180,14 @@ fn Tally.rotate_left(edit self) {
 }
 
 fn Tally.rotate_right(edit self) {
+  claim if (old self).is_valid_below() { @is_valid() and @is_same(old self) }
+
   var top = @root.take() else panic("a tilted tree has a root")
   var risen = top.left.root.take() else panic("a tree's taller side has a root")
+  prove if (old self).is_valid_below() { risen.key < top.key } by {
+    prove (old self).root is some(branch) and branch.left.weight_of(risen.key) > 0
+  }
+
   swap(edit top.left, edit risen.right)
   top.refresh()
   risen.right.root = top
@@ -142,4 +198,42 @@ fn Tally.rotate_right(edit self) {
 fn Branch.refresh(edit self) {
   @total = @left.total() + @weight + @right.total()
   @height = 1 + max(@left.height(), @right.height())
+}
+
+// The claims above are written in these terms.
+
+pub spec fn Tally.weight_of(self, key: K) -> Int {
+  claim result >= 0
+
+  branch = @root else return 0
+  own = if branch.key == key { branch.weight } else { 0 }
+  branch.left.weight_of(key) + own + branch.right.weight_of(key)
+}
+
+pub spec fn Tally.sum_up_to(self, limit: K) -> Int {
+  claim result >= 0
+
+  branch = @root else return 0
+  own = if branch.key <= limit { branch.weight } else { 0 }
+  branch.left.sum_up_to(limit) + own + branch.right.sum_up_to(limit)
+}
+
+// The keys are in order, and each branch's total is right. Balance is only tested.
+pub spec fn Tally.is_valid(self) -> Bool {
+  branch = @root else return true
+  branch.left.is_valid()
+    and branch.right.is_valid()
+    and branch.is_ordered()
+    and branch.total == branch.left.total() + branch.weight + branch.right.total()
+}
+
+// Whether this differs from `before` just by adding `change` to one key's weight.
+pub spec fn Tally.is_changed(self, before: Tally<K>, key: K, change: Int) -> Bool {
+  @total() == before.total() + change
+    and (every other: K {
+      @weight_of(other) == before.weight_of(other) + if other == key { change } else { 0 }
+    })
+    and every limit: K {
+      @sum_up_to(limit) == before.sum_up_to(limit) + if key <= limit { change } else { 0 }
+    }
 }
