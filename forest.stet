@@ -7,6 +7,9 @@
 // Levels rise strictly along every path. So an edge always leads straight to the leader at its own
 // level, and everything below it is in that group by then. That keeps paths to about ln(n) edges,
 // and makes a group's size a sum over its leader's children.
+
+part proofs/forest
+
 import splitmix
 import ./tally { Tally }
 
@@ -23,27 +26,63 @@ pub type Forest<Level: Ordered + Copy + Owned> {
 }
 
 pub fn Forest.new(seed: u64) -> Forest<Level> {
+  claim result.is_valid() and result.size() == 0
+
   Forest { random_state: seed, nodes: [], children: [], merges: Tally() }
 }
 
 // Adds a node that's alone at every level. Nodes are numbered from 0.
 pub fn Forest.add_node(edit self) {
+  proved require @is_valid()
+  claim @is_valid() and @size() == (old self).size() + 1
+  claim every node in 0..(old self).size() {
+    every level: Level { @leader_of(node, level) == (old self).leader_of(node, level) }
+  }
+
+  claim every level: Level { @leader_of(@size() - 1, level) == @size() - 1 }
+
   @nodes.push(Node { rank: splitmix.next(edit @random_state), edge: none })
   @children.push(Tally())
+  prove every node in 0..(old self).size() {
+    every level: Level { top(@nodes, node, level) == top(old @nodes, node, level) }
+  } by {
+    top_after_push(old @nodes, @nodes, node, level)
+  }
 }
 
 pub fn Forest.leader(self, node: Size, level: Level) -> Size {
+  proved require is_ranked(@nodes), node < @size()
+  claim result == @leader_of(node, level)
+
   var at = node
-  while @nodes[at].edge is some(edge) and edge.level <= level { at = edge.parent }
+  while @nodes[at].edge is some(edge) and edge.level <= level {
+    invariant at < @size() and top(@nodes, at, level) == top(@nodes, node, level)
+    decreases headroom(@nodes, at)
+
+    at = edge.parent
+  }
+
   at
 }
 
 // Returns the lowest level at which two different nodes are together, if there is one.
 pub fn Forest.meeting_level(self, a: Size, b: Size) -> Level? {
-  require a != b
+  proved require @is_valid(), a < @size(), b < @size(), a != b
+  claim every level: Level {
+    @are_together(a, b, level) == (result is some(lowest) and lowest <= level)
+  }
 
   var lower = a, upper = b, highest: Level? = none
   while lower != upper {
+    invariant lower < @size() and upper < @size()
+    invariant if highest is some(level) { level == level } else { lower != upper }
+    invariant every level: Level {
+      @are_together(a, b, level)
+        == (@are_together(lower, upper, level) and (highest is not some(passed) or passed <= level))
+    }
+
+    decreases headroom(@nodes, lower) + headroom(@nodes, upper)
+
     if @outranks(lower, upper) { swap(edit lower, edit upper) }
     edge = try @nodes[lower].edge
     if highest is not some(level) or level < edge.level { highest = edge.level }
@@ -55,6 +94,8 @@ pub fn Forest.meeting_level(self, a: Size, b: Size) -> Level? {
 
 // Returns the members of a node's group, in no particular order.
 pub fn Forest.group(self, node: Size, level: Level) -> List<Size> {
+  proved require @is_valid(), node < @size()
+
   var members: List<Size> = [@leader(node, level)], found = List<(Level, Size)>(), done = 0
   while done < members.size {
     found.clear()
@@ -67,6 +108,8 @@ pub fn Forest.group(self, node: Size, level: Level) -> List<Size> {
 }
 
 pub fn Forest.group_size(self, node: Size, level: Level) -> Size {
+  proved require @is_valid(), node < @size()
+
   1 + @children[@leader(node, level)].total_up_to((level, @nodes.size))
 }
 
@@ -98,6 +141,22 @@ pub fn Forest.level_with_at_most(self, count: Size) -> Level? {
 // Makes two nodes' groups one, at the given level and at all those above it. Returns the higher
 // level at which they used to meet, if there was one.
 pub fn Forest.join(edit self, a: Size, b: Size, level: Level) -> Level? {
+  proved require @is_valid(), max(a, b) < @size(), level == level, not @are_together(a, b, level)
+  claim @is_valid() and @size() == (old self).size()
+  claim every x in 0..@size() {
+    every y in 0..@size() {
+      every cut: Level {
+        @are_together(x, y, cut) == linked(old @nodes, a, b, level, x, y, cut)
+      }
+    }
+  }
+
+  claim every cut: Level {
+    (old self).are_together(a, b, cut) == (result is some(met) and met <= cut)
+  }
+
+  claim if result is some(met) { level < met }
+
   before = @splice(a, b, level)
   @merges.put(level, @merges.weight(level) + 1)
   if before is some(higher) { @merges.put(higher, @merges.weight(higher) - 1) }
@@ -112,8 +171,25 @@ pub fn Forest.join(edit self, a: Size, b: Size, level: Level) -> Level? {
 // Only nodes on those paths change size. Each is reached after all that it outranks, so its size is
 // final by then.
 fn Forest.splice(edit self, a: Size, b: Size, level: Level) -> Level? {
+  proved require @is_linked(), max(a, b) < @size(), level == level, not @are_together(a, b, level)
+  claim @is_linked() and @size() == (old self).size()
+  claim group_alike(old @nodes, a, b, level, @nodes, a, a, level)
+  claim every cut: Level {
+    (old self).are_together(a, b, cut) == (result is some(met) and met <= cut)
+  }
+
+  claim if result is some(met) { met == met }
+
+  proof @groups_nest(a, b)
   var lower = a, upper = b, pending = level
   while lower != upper {
+    invariant @is_linked()
+      and max(lower, upper) < @size() == (old self).size()
+      and pending == pending
+    invariant group_alike(old @nodes, a, b, level, @nodes, lower, upper, pending)
+    invariant meet_alike(old @nodes, a, b, @nodes, lower, upper, pending)
+    decreases headroom(@nodes, lower) + headroom(@nodes, upper)
+
     if @outranks(lower, upper) { swap(edit lower, edit upper) }
     if @nodes[lower].edge is some(edge) and edge.level <= pending {
       parent = edge.parent
@@ -122,12 +198,7 @@ fn Forest.splice(edit self, a: Size, b: Size, level: Level) -> Level? {
       continue
     }
 
-    // From the pending level up, `lower` no longer leads, so it hands over the children there.
-    while @children[lower].last_key() is some((child_level, child)) and pending <= child_level {
-      _ = @reattach(child, upper, child_level)
-    }
-
-    displaced = @reattach(lower, upper, pending) else {
+    displaced = @demote(lower, upper, pending) else {
       @record_sizes_from(upper)
       return none
     }
@@ -138,8 +209,36 @@ fn Forest.splice(edit self, a: Size, b: Size, level: Level) -> Level? {
   pending
 }
 
+// Puts a leader's group under that of `upper` from some level up, and returns the edge that it had.
+fn Forest.demote(edit self, lower: Size, upper: Size, level: Level) -> Edge<Level>? {
+  proved require @is_linked(), is_above(@nodes, upper, lower), level == level
+  proved require @leader_of(lower, level) == lower
+  claim @is_linked()
+    and same_ranks(old @nodes, @nodes)
+    and identical(result, old @nodes[lower].edge)
+  claim is_displaced(old @nodes, @nodes, lower, upper, level)
+
+  // It no longer leads at that level or above, so it hands over the children that it has there.
+  while @children[lower].last_key() is some((child_level, child)) and level <= child_level {
+    invariant @is_linked() and is_handed_over(old @nodes, @nodes, lower, upper, level)
+
+    spec before = @nodes
+    _ = @reattach(child, upper, child_level)
+    proof hand_over(old @nodes, before, @nodes, lower, upper, level, child, child_level)
+  }
+
+  spec before = @nodes
+  displaced = @reattach(lower, upper, level)
+  proof displace(old @nodes, before, @nodes, lower, upper, level)
+  displaced
+}
+
 // Gives a node an edge to the leader of `target` at some level, and returns the edge that it had.
 fn Forest.reattach(edit self, node: Size, target: Size, level: Level) -> Edge<Level>? {
+  proved require @is_linked(), is_above(@nodes, target, node), level == level
+  claim @is_linked() and is_reattached(old @nodes, @nodes, node, target, level)
+  claim identical(result, old @nodes[node].edge)
+
   replacement = Edge { parent: @leader(target, level), level }
   displaced = replace(edit @nodes[node].edge, replacement)
   if displaced is some(edge) { @children[edge.parent].put((edge.level, node), 0) }
@@ -149,14 +248,23 @@ fn Forest.reattach(edit self, node: Size, target: Size, level: Level) -> Edge<Le
 
 // Writes the size of a node's subtree in its parent's list of children.
 fn Forest.record_size(edit self, node: Size) {
+  proved require is_ranked(@nodes), @lists_all_but(node), node < @size()
+  claim @is_linked()
+
   edge = @nodes[node].edge else return
   size = 1 + @children[node].total()
   @children[edge.parent].put((edge.level, node), size)
 }
 
 fn Forest.record_sizes_from(edit self, node: Size) {
+  proved require @is_linked(), node < @size()
+  claim @is_linked()
+
   var at = node
   while @nodes[at].edge?.parent is some(parent) {
+    invariant @is_linked() and at < @size()
+    decreases headroom(@nodes, at)
+
     @record_size(at)
     at = parent
   }
@@ -164,4 +272,16 @@ fn Forest.record_sizes_from(edit self, node: Size) {
 
 fn Forest.outranks(self, a: Size, b: Size) -> Bool {
   @nodes[a].rank > @nodes[b].rank or (@nodes[a].rank == @nodes[b].rank and a > b)
+}
+
+// The claims above are written in these terms, and those in proofs/forest.stet.
+
+pub spec fn Forest.size(self) -> Int { @nodes.size }
+
+pub spec fn Forest.is_valid(self) -> Bool { @is_linked() }
+
+pub spec fn Forest.leader_of(self, node: Int, level: Level) -> Int { top(@nodes, node, level) }
+
+pub spec fn Forest.are_together(self, a: Int, b: Int, level: Level) -> Bool {
+  @leader_of(a, level) == @leader_of(b, level)
 }

@@ -89,6 +89,14 @@ pub fn Tally.last_key(self) -> K? {
 // Sets a key's weight. A weight of 0 removes the key.
 pub fn Tally.put(edit self, key: K, weight: Size) {
   claim if (old self).is_valid() and key == key {
+    every other: K {
+      @weight_of(other) == if other == key { weight } else { (old self).weight_of(other) }
+    }
+  } by {
+    equal_keys(old self, key)
+  }
+
+  claim if (old self).is_valid() and key == key {
     @is_valid() and @is_changed(old self, key, weight - (old self).weight_of(key))
   }
 

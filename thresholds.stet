@@ -6,13 +6,23 @@
 pub module
 
 import ./forest { Forest }
+import ./joining { Link, joined }
 
 // A set of keys, and how they're grouped at every level. A key that was never added is in no group.
 pub type Groups<K: Key + Ordered + Copy + Owned, Level: Ordered + Copy + Owned> {
   // A key's position here is the number of its node in the forest.
   keys: Map<K, ()>,
   forest: Forest<Level>,
+  // Every link that was accepted, even the redundant ones. Only the proofs keep these.
+  links: ProofOnly<List<Link<K, Level>>>,
 }
+  claim @forest.is_valid() and @forest.size() == @keys.size
+  // The groups at any level equal those from joining all links at or below it.
+  claim every a: K {
+    every b: K {
+      every level: Level { joined(@links, a, b, level) == @share_a_leader(a, b, level) }
+    }
+  }
 
 // What a link changed.
 pub type Outcome<Level: Owned> =
@@ -48,7 +58,9 @@ UnorderedLevel is Shown {
 // The seed affects only speed. If the links come from someone who might want to slow you down, pass
 // one that they can't guess.
 pub fn Groups.new(seed: u64 = 0) -> Groups<K, Level> {
-  Groups { keys: Map(), forest: Forest.new(seed) }
+  claim result.key_count() == 0 and result.links.size == 0
+
+  Groups { keys: Map(), forest: Forest.new(seed), links: proof_only([]) }
 }
 
 pub fn Groups.key_count(self) -> Size { @keys.size }
@@ -56,23 +68,53 @@ pub fn Groups.key_count(self) -> Size { @keys.size }
 pub fn Groups.has(self, key: K) -> Bool { @keys.has(key) }
 
 // Adds a key that's alone until it's linked. If the key is already there, this does nothing.
-pub fn Groups.add(edit self, key: K) { _ = @node_or_add(key) }
+pub fn Groups.add(edit self, key: K) {
+  claim every other: K { @has(other) == (other == key or (old self).has(other)) }
+  claim identical(@links, old @links)
+
+  _ = @node_or_add(key)
+}
 
 // Puts two keys together from the given level up, and adds either one that's new.
 pub fn Groups.link(edit self, a: K, b: K, level: Level) -> Outcome<Level> fails UnorderedLevel {
+  claim fails == (level != level)
+  claim if fails { identical(self, old self) }
+  claim if succeeds { identical(@links, old @links + [Link { a, b, level }]) }
+  claim if succeeds {
+    every key: K { @has(key) == (key == a or key == b or (old self).has(key)) }
+  }
+
+  claim if succeeds {
+    match result {
+      :joined => every cut: Level { not joined(old @links, a, b, cut) }
+      :lowered(met) => level < met
+        and every cut: Level { joined(old @links, a, b, cut) == (met <= cut) }
+      :added_key => a == b and not (old self).has(a)
+      :redundant => (old self).has(a) and (old self).has(b) and joined(old @links, a, b, level)
+    }
+  }
+
   check_level(level)
   known = @keys.size
   first = @node_or_add(a)
   second = @node_or_add(b)
+  @links = proof_only(@links + [Link { a, b, level }])
   if first == second {
     return if @keys.size > known { :added_key } else { :redundant }
   }
 
+  proof @forest.groups_nest(first, second)
   if @forest.leader(first, level) == @forest.leader(second, level) { return :redundant }
+
   if @forest.join(first, second, level) is some(higher) { :lowered(higher) } else { :joined }
 }
 
 pub fn Groups.are_together(self, a: K, b: K, level: Level) -> Bool fails UnorderedLevel {
+  claim fails == (level != level)
+  claim if succeeds {
+    result == (@has(a) and @has(b) and joined(@links, a, b, level))
+  }
+
   check_level(level)
   first = @keys.position(a) else return false
   second = @keys.position(b) else return false
@@ -81,6 +123,13 @@ pub fn Groups.are_together(self, a: K, b: K, level: Level) -> Bool fails Unorder
 
 // Returns the lowest level at which two keys are together.
 pub fn Groups.meeting(self, a: K, b: K) -> Meeting<Level> {
+  claim match result {
+    :at(lowest) => a != b
+      and every level: Level { joined(@links, a, b, level) == (lowest <= level) }
+    :same_key => a == b and @has(a)
+    :apart => every level: Level { not (@has(a) and joined(@links, a, b, level)) }
+  }
+
   first = @keys.position(a) else return :apart
   second = @keys.position(b) else return :apart
   if first == second { return :same_key }
@@ -144,6 +193,17 @@ pub fn Groups.cutoff(self, count: Int) -> Cutoff<Level> {
 }
 
 fn Groups.node_or_add(edit self, key: K) -> Size {
+  claim @keys.position(key) == result and identical(@links, old @links)
+  claim every other: K {
+    other == key or @keys.position(other) == (old @keys).position(other)
+  }
+
+  claim if (old self).has(key) {
+    identical(self, old self)
+  } else {
+    @keys.size == old @keys.size + 1
+  }
+
   known = @keys.size
   node = @keys.position_or_insert(key, ())
   if node == known { @forest.add_node() }
@@ -152,4 +212,11 @@ fn Groups.node_or_add(edit self, key: K) -> Size {
 
 fn check_level<Level: Ordered>(level: Level) fails UnorderedLevel {
   if level != level { fail UnorderedLevel {} }
+}
+
+spec fn Groups.share_a_leader(self, a: K, b: K, level: Level) -> Bool {
+  a == b
+    or (@keys.position(a) is some(first)
+      and @keys.position(b) is some(second)
+      and @forest.are_together(first, second, level))
 }

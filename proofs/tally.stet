@@ -69,3 +69,15 @@ proof fn splits<K: Ordered + Copy + Owned>(tally: Tally<K>, limit: K) {
   require tally.is_valid()
   claim if tally.root is some(branch) { branch.splits_at(limit) }
 }
+
+// Two floats can be equal without being identical.
+proof fn equal_keys<K: Ordered + Copy + Owned>(tally: Tally<K>, key: K) {
+  claim every other: K {
+    if other == key { tally.weight_of(other) == tally.weight_of(key) }
+  }
+
+  if tally.root is some(branch) {
+    equal_keys(branch.left, key)
+    equal_keys(branch.right, key)
+  }
+}
