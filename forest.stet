@@ -68,6 +68,7 @@ pub fn Forest.leader(self, node: Size, level: Level) -> Size {
 // Returns the lowest level at which two different nodes are together, if there is one.
 pub fn Forest.meeting_level(self, a: Size, b: Size) -> Level? {
   proved require @is_valid(), a < @size(), b < @size(), a != b
+  claim if result is some(lowest) { lowest == lowest }
   claim every level: Level {
     @are_together(a, b, level) == (result is some(lowest) and lowest <= level)
   }

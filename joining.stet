@@ -17,3 +17,134 @@ pub spec fn joined<K: Key + Owned, Level: Ordered + Owned>(
     or (link.level <= cut and joined(earlier, x, link.a, cut) and joined(earlier, y, link.b, cut))
     or (link.level <= cut and joined(earlier, x, link.b, cut) and joined(earlier, y, link.a, cut))
 }
+
+// A group holds together: it's the same whichever member you start from.
+pub proof fn joined_is_an_equivalence<K: Key + Owned, Level: Ordered + Owned>(
+  links: [Link<K, Level>],
+  x: K,
+  y: K,
+  z: K,
+  cut: Level,
+) {
+  decreases links.size
+  claim joined(links, x, x, cut)
+  claim if joined(links, x, y, cut) {
+    joined(links, y, x, cut) and joined(links, x, z, cut) == joined(links, y, z, cut)
+  }
+
+  if links.size > 0 {
+    link = links[links.size - 1]
+    earlier = links[..links.size - 1]
+    prove every p: K {
+      every q: K {
+        every r: K {
+          if joined(earlier, p, q, cut) {
+            joined(earlier, q, p, cut) and joined(earlier, p, r, cut) == joined(earlier, q, r, cut)
+          }
+        }
+      }
+    } by {
+      joined_is_an_equivalence(earlier, p, q, r, cut)
+    }
+
+    joined_is_an_equivalence(earlier, x, y, z, cut)
+  }
+}
+
+// No link is lost, wherever it comes in the list.
+pub proof fn ends_are_joined<K: Key + Owned, Level: Ordered + Owned>(
+  links: [Link<K, Level>],
+  at: Int,
+  cut: Level,
+) {
+  require 0 <= at < links.size, links[at].level <= cut
+  decreases links.size
+  claim joined(links, links[at].a, links[at].b, cut)
+
+  earlier = links[..links.size - 1]
+  joined_is_an_equivalence(earlier, links[at].a, links[at].a, links[at].a, cut)
+  joined_is_an_equivalence(earlier, links[at].b, links[at].b, links[at].b, cut)
+  if at < earlier.size { ends_are_joined(earlier, at, cut) }
+}
+
+// Whether each of some links is among some others, perhaps the other way around.
+pub spec fn are_among<K: Key + Owned, Level: Ordered + Owned>(
+  links: [Link<K, Level>],
+  others: [Link<K, Level>],
+) -> Bool {
+  every link in links {
+    any other in others {
+      other.level == link.level
+        and ((other.a, other.b) == (link.a, link.b) or (other.b, other.a) == (link.a, link.b))
+    }
+  }
+}
+
+pub proof fn more_links_join_more<K: Key + Owned, Level: Ordered + Owned>(
+  links: [Link<K, Level>],
+  more: [Link<K, Level>],
+  x: K,
+  y: K,
+  cut: Level,
+) {
+  require are_among(links, more)
+  decreases links.size
+  claim if joined(links, x, y, cut) { joined(more, x, y, cut) }
+
+  joined_is_an_equivalence(more, x, y, y, cut)
+  if links.size > 0 {
+    link = links[links.size - 1]
+    earlier = links[..links.size - 1]
+    prove are_among(earlier, more)
+    prove every p: K {
+      every q: K {
+        if joined(earlier, p, q, cut) { joined(more, p, q, cut) }
+      }
+    } by {
+      more_links_join_more(earlier, more, p, q, cut)
+    }
+
+    prove every at in 0..more.size {
+      if more[at].level <= cut { joined(more, more[at].a, more[at].b, cut) }
+    } by {
+      ends_are_joined(more, at, cut)
+    }
+
+    prove every p: K {
+      every q: K {
+        every r: K {
+          if joined(more, p, q, cut) {
+            joined(more, q, p, cut) and joined(more, p, r, cut) == joined(more, q, r, cut)
+          }
+        }
+      }
+    } by {
+      joined_is_an_equivalence(more, p, q, r, cut)
+    }
+
+    prove if link.level <= cut { joined(more, link.a, link.b, cut) }
+  }
+}
+
+pub proof fn higher_levels_join_more<K: Key + Owned, Level: Ordered + Owned>(
+  links: [Link<K, Level>],
+  x: K,
+  y: K,
+  low: Level,
+  high: Level,
+) {
+  require low <= high
+  decreases links.size
+  claim if joined(links, x, y, low) { joined(links, x, y, high) }
+
+  if links.size > 0 {
+    earlier = links[..links.size - 1]
+    prove every p: K {
+      every q: K {
+        if joined(earlier, p, q, low) { joined(earlier, p, q, high) }
+      }
+    } by {
+      higher_levels_join_more(earlier, p, q, low, high)
+    }
+  }
+}

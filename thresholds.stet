@@ -6,7 +6,9 @@
 pub module
 
 import ./forest { Forest }
-import ./joining { Link, joined }
+import ./joining { joined }
+
+pub type Link<K, Level> = joining.Link<K, Level>
 
 // A set of keys, and how they're grouped at every level. A key that was never added is in no group.
 pub type Groups<K: Key + Ordered + Copy + Owned, Level: Ordered + Copy + Owned> {
@@ -14,7 +16,7 @@ pub type Groups<K: Key + Ordered + Copy + Owned, Level: Ordered + Copy + Owned> 
   keys: Map<K, ()>,
   forest: Forest<Level>,
   // Every link that was accepted, even the redundant ones. Only the proofs keep these.
-  links: ProofOnly<List<Link<K, Level>>>,
+  pub readonly links: ProofOnly<List<Link<K, Level>>>,
 }
   claim @forest.is_valid() and @forest.size() == @keys.size
   // The groups at any level equal those from joining all links at or below it.
@@ -84,6 +86,15 @@ pub fn Groups.link(edit self, a: K, b: K, level: Level) -> Outcome<Level> fails 
     every key: K { @has(key) == (key == a or key == b or (old self).has(key)) }
   }
 
+  // A redundant link leaves alone all that the answers come from, and any other changes one.
+  claim if succeeds and result is :redundant {
+    identical(@keys, old @keys) and identical(@forest, old @forest)
+  }
+
+  claim if succeeds and result is not :redundant {
+    @are_together(a, b, level) and not (old self).are_together(a, b, level)
+  }
+
   claim if succeeds {
     match result {
       :joined => every cut: Level { not joined(old @links, a, b, cut) }
@@ -125,6 +136,7 @@ pub fn Groups.are_together(self, a: K, b: K, level: Level) -> Bool fails Unorder
 pub fn Groups.meeting(self, a: K, b: K) -> Meeting<Level> {
   claim match result {
     :at(lowest) => a != b
+      and lowest == lowest
       and every level: Level { joined(@links, a, b, level) == (lowest <= level) }
     :same_key => a == b and @has(a)
     :apart => every level: Level { not (@has(a) and joined(@links, a, b, level)) }

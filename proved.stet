@@ -1,0 +1,29 @@
+// Laws that compare several calls. This file is only here for its proofs, which are checked for
+// text keys with float levels.
+import ./joining
+import ./thresholds { Groups }
+
+pub type Places = Groups<Text, F64>
+
+pub proof fn together_stays_together(groups: Places, a: Text, b: Text, low: F64, high: F64) {
+  require low <= high
+  claim if groups.are_together(a, b, low) { groups.are_together(a, b, high) }
+
+  joining.higher_levels_join_more(groups.links, a, b, low, high)
+}
+
+// The links may also be repeated or turned around, and the seeds may differ.
+pub proof fn arrival_order_is_ignored(one: Places, other: Places, a: Text, b: Text, level: F64) {
+  require every key: Text { one.has(key) == other.has(key) }
+  require joining.are_among(one.links, other.links), joining.are_among(other.links, one.links)
+  require level == level
+  claim one.are_together(a, b, level) == other.are_together(a, b, level)
+  claim one.meeting(a, b) == other.meeting(a, b)
+
+  prove every cut: F64 {
+    joining.joined(one.links, a, b, cut) == joining.joined(other.links, a, b, cut)
+  } by {
+    joining.more_links_join_more(one.links, other.links, a, b, cut)
+    joining.more_links_join_more(other.links, one.links, a, b, cut)
+  }
+}
