@@ -27,6 +27,7 @@ pub type Forest<Level: Ordered + Copy + Owned> {
 
 pub fn Forest.new(seed: u64) -> Forest<Level> {
   claim result.is_valid() and result.size() == 0
+  claim every level: Level { result.merges_up_to(level) == 0 }
 
   Forest { random_state: seed, nodes: [], children: [], merges: Tally() }
 }
@@ -40,6 +41,7 @@ pub fn Forest.add_node(edit self) {
   }
 
   claim every level: Level { @leader_of(@size() - 1, level) == @size() - 1 }
+  claim every level: Level { @merges_up_to(level) == (old self).merges_up_to(level) }
 
   @nodes.push(Node { rank: splitmix.next(edit @random_state), edge: none })
   @children.push(Tally())
@@ -130,11 +132,19 @@ pub fn Forest.level_with_more_than(self, node: Size, size: Size) -> Level? {
   }
 }
 
-pub fn Forest.group_count(self, level: Level) -> Size { @nodes.size - @merges.total_up_to(level) }
+pub fn Forest.group_count(self, level: Level) -> Size {
+  claim if @is_valid() and level == level { result == @size() - @merges_up_to(level) }
+
+  @nodes.size - @merges.total_up_to(level)
+}
 
 // Returns the lowest level that has at most `count` groups, if there is one.
 pub fn Forest.level_with_at_most(self, count: Size) -> Level? {
-  require count < @nodes.size
+  proved require @is_valid(), count < @size()
+  claim if result is some(lowest) { lowest == lowest }
+  claim every level: Level {
+    (@size() - @merges_up_to(level) <= count) == (result is some(lowest) and lowest <= level)
+  }
 
   @merges.key_reaching(@nodes.size - count)
 }
@@ -157,6 +167,10 @@ pub fn Forest.join(edit self, a: Size, b: Size, level: Level) -> Level? {
   }
 
   claim if result is some(met) { level < met }
+  claim every cut: Level {
+    @merges_up_to(cut)
+      == (old self).merges_up_to(cut) + Int(level <= cut and not (old self).are_together(a, b, cut))
+  }
 
   before = @splice(a, b, level)
   @merges.put(level, @merges.weight(level) + 1)
@@ -279,7 +293,9 @@ fn Forest.outranks(self, a: Size, b: Size) -> Bool {
 
 pub spec fn Forest.size(self) -> Int { @nodes.size }
 
-pub spec fn Forest.is_valid(self) -> Bool { @is_linked() }
+pub spec fn Forest.is_valid(self) -> Bool { @is_linked() and @merges.is_valid() }
+
+pub spec fn Forest.merges_up_to(self, level: Level) -> Int { @merges.sum_up_to(level) }
 
 pub spec fn Forest.leader_of(self, node: Int, level: Level) -> Int { top(@nodes, node, level) }
 

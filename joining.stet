@@ -18,6 +18,19 @@ pub spec fn joined<K: Key + Owned, Level: Ordered + Owned>(
     or (link.level <= cut and joined(earlier, x, link.b, cut) and joined(earlier, y, link.a, cut))
 }
 
+// How many of the links make one group out of two. There are that many fewer groups than keys.
+pub spec fn merge_count<K: Key + Owned, Level: Ordered + Owned>(
+  links: [Link<K, Level>],
+  cut: Level,
+) -> Int {
+  claim result >= 0
+
+  if links.size == 0 { return 0 }
+  link = links[links.size - 1]
+  earlier = links[..links.size - 1]
+  merge_count(earlier, cut) + Int(link.level <= cut and not joined(earlier, link.a, link.b, cut))
+}
+
 // A group holds together: it's the same whichever member you start from.
 pub proof fn joined_is_an_equivalence<K: Key + Owned, Level: Ordered + Owned>(
   links: [Link<K, Level>],

@@ -27,3 +27,14 @@ pub proof fn arrival_order_is_ignored(one: Places, other: Places, a: Text, b: Te
     joining.more_links_join_more(other.links, one.links, a, b, cut)
   }
 }
+
+// A generic function is proved only for the types that something calls it with. This has each one
+// proved for text keys and float levels, as it is for Ints.
+pub fn call_everything(seed: u64, a: Text, b: Text, level: F64, count: Int) {
+  var groups = Places.new(seed)
+  groups.add(a)
+  _ = groups.link(a, b, level)
+  _ = (groups.are_together(a, b, level), groups.meeting(a, b))
+  _ = (groups.group(a, level), groups.group_size(a, level), groups.growth(a))
+  _ = (groups.all_groups(level), groups.group_count(level), groups.cutoff(count))
+}

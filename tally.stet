@@ -39,6 +39,7 @@ pub fn Tally.total_up_to(self, limit: K) -> Size {
 
 // Returns the lowest key at which the running total is at least `goal`.
 pub fn Tally.key_reaching(self, goal: Size) -> K? {
+  claim if @is_valid() and result is some(lowest) { lowest == lowest and @weight_of(lowest) > 0 }
   claim if @is_valid() and goal > 0 {
     every key: K {
       (@sum_up_to(key) >= goal) == (result is some(lowest) and lowest <= key)

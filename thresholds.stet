@@ -6,7 +6,7 @@
 pub module
 
 import ./forest { Forest }
-import ./joining { joined }
+import ./joining { joined, merge_count }
 
 pub type Link<K, Level> = joining.Link<K, Level>
 
@@ -25,6 +25,7 @@ pub type Groups<K: Key + Ordered + Copy + Owned, Level: Ordered + Copy + Owned> 
       every level: Level { joined(@links, a, b, level) == @share_a_leader(a, b, level) }
     }
   }
+  claim every level: Level { @forest.merges_up_to(level) == merge_count(@links, level) }
 
 // What a link changed.
 pub type Outcome<Level: Owned> =
@@ -191,12 +192,25 @@ pub fn Groups.growth(self, key: K) -> List<Growth<Level>>? {
 }
 
 pub fn Groups.group_count(self, level: Level) -> Size fails UnorderedLevel {
+  claim fails == (level != level)
+  claim if succeeds { result == @groups_left(level) }
+
   check_level(level)
   @forest.group_count(level)
 }
 
 // Returns the lowest level at which there are `count` groups.
 pub fn Groups.cutoff(self, count: Int) -> Cutoff<Level> {
+  claim (result is :below_every_link) == (count == @key_count())
+  claim match result {
+    :at(lowest) => @groups_left(lowest) == count and @first_falls_to(count, lowest)
+    :skipped(lowest, fewer) =>
+      @groups_left(lowest) == fewer < count and @first_falls_to(count, lowest)
+    :below_every_link => true
+    :out_of_reach => not 0 <= count <= @key_count()
+      or every level: Level { @groups_left(level) > count }
+  }
+
   if not 0 <= count <= @keys.size { return :out_of_reach }
   if count == @keys.size { return :below_every_link }
   level = @forest.level_with_at_most(count) else return :out_of_reach
@@ -231,4 +245,14 @@ spec fn Groups.share_a_leader(self, a: K, b: K, level: Level) -> Bool {
     or (@keys.position(a) is some(first)
       and @keys.position(b) is some(second)
       and @forest.are_together(first, second, level))
+}
+
+// The number of groups that's left after joining all the links at or below a level.
+pub spec fn Groups.groups_left(self, level: Level) -> Int {
+  @key_count() - merge_count(@links, level)
+}
+
+// There are at most `count` groups from this level up, and more below it.
+pub spec fn Groups.first_falls_to(self, count: Int, lowest: Level) -> Bool {
+  lowest == lowest and every level: Level { (@groups_left(level) <= count) == (lowest <= level) }
 }
