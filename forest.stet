@@ -97,17 +97,49 @@ pub fn Forest.meeting_level(self, a: Size, b: Size) -> Level? {
 
 // Returns the members of a node's group, in no particular order.
 pub fn Forest.group(self, node: Size, level: Level) -> List<Size> {
-  proved require @is_valid(), node < @size()
+  proved require @is_valid(), node < @size(), level == level
+  claim every member in result { member < @size() }
+  claim every other: Size {
+    result.count_of(other) == Int(other < @size() and @are_together(node, other, level))
+  }
 
-  var members: List<Size> = [@leader(node, level)], found = List<(Level, Size)>(), done = 0
+  leader = @leader(node, level)
+  proof top_of_top(@nodes, node, level, level)
+  var members: List<Size> = [leader], done: Size = 0
   while done < members.size {
-    found.clear()
-    @children[members[done]].list_up_to((level, @nodes.size), edit found)
-    for (_, child) in found { members.push(child) }
+    invariant done <= members.size and is_expanded(@nodes, leader, level, members[..done], members)
+
+    spec before = members
+    members.append(@children_up_to(members[done], level))
+    proof expand_one(@nodes, leader, level, before, done, members)
     done += 1
   }
 
+  prove every other: Size {
+    members.count_of(other) == Int(other < @size() and top(@nodes, other, level) == leader)
+  } by {
+    fully_expanded(@nodes, leader, level, members, other)
+  }
+
   members
+}
+
+fn Forest.children_up_to(self, parent: Size, level: Level) -> List<Size> {
+  proved require @is_linked(), parent < @size(), level == level
+  claim every child: Size {
+    result.count_of(child) == Int(parent_at(@nodes, child, level) == parent)
+  }
+
+  var found = List<(Level, Size)>()
+  @children[parent].list_up_to((level, @nodes.size), edit found)
+  children = found.map(((_, child)) => child)
+  prove every child: Size {
+    children.count_of(child) == Int(parent_at(@nodes, child, level) == parent)
+  } by {
+    listed_once(@nodes, @children[parent], parent, level, found, children, child)
+  }
+
+  children
 }
 
 pub fn Forest.group_size(self, node: Size, level: Level) -> Size {

@@ -63,6 +63,7 @@ pub fn Tally.key_reaching(self, goal: Size) -> K? {
 
 // Appends the keys that are at or below a limit, in order.
 pub fn Tally.list_up_to(self, limit: K, edit out: List<K>) {
+  claim if @is_valid() and (old out).all(key => key == key) { out.all(key => key == key) }
   claim if @is_valid() and limit == limit {
     every key: K {
       out.count(each => each == key)

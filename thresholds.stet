@@ -5,6 +5,8 @@
 
 pub module
 
+part proofs/thresholds
+
 import ./forest { Forest }
 import ./joining { joined, merge_count }
 
@@ -151,25 +153,63 @@ pub fn Groups.meeting(self, a: K, b: K) -> Meeting<Level> {
 
 // Returns the keys in a key's group, in ascending order, or none for an unknown key.
 pub fn Groups.group(self, key: K, level: Level) -> List<K>? fails UnorderedLevel {
+  claim fails == (level != level)
+  claim if succeeds { (result is not none) == @has(key) }
+  claim if succeeds and result is some(keys) { @is_group_of(keys, key, level) }
+
   check_level(level)
   members = @forest.group(try @keys.position(key), level)
   var keys: List<K> = members.map(node => @keys.key_at(node))
+  prove every other: K {
+    keys.count_of(other) == Int(joined(@links, key, other, level))
+  } by {
+    keys_of_nodes(@keys, members, keys, other)
+  }
+
   keys.sort()
   keys
 }
 
 // Returns all the groups at a level. Each is in ascending order, and so are their first keys.
 pub fn Groups.all_groups(self, level: Level) -> List<List<K>> fails UnorderedLevel {
-  check_level(level)
-  var by_leader = List.filled(@keys.size, List<K>())
-  for node in 0..@keys.size {
-    by_leader[@forest.leader(node, level)].push(@keys.key_at(node))
+  claim fails == (level != level)
+  claim if succeeds {
+    every group in result {
+      group.size > 0 and @has(group[0]) and @is_group_of(group, group[0], level)
+    }
   }
 
-  by_leader.retain(group => not group.is_empty())
-  for edit group in by_leader { group.sort() }
-  by_leader.sort()
-  by_leader
+  claim if succeeds {
+    every key, _ in @keys {
+      any group in result { group.has(key) }
+    }
+  }
+
+  claim if succeeds {
+    every i in 0..result.size {
+      every j in 0..i { result[i] != result[j] }
+    }
+  }
+
+  check_level(level)
+  keys = @keys.keys().sorted()
+  proof keys_once(@keys, keys)
+  by_leader = keys.group_by(key => @leader(key, level))
+  prove every leader, group in by_leader {
+    group.size > 0 and group == keys.filter(key => @leader(key, level) == leader)
+  }
+
+  prove every leader, group in by_leader {
+    @has(group[0]) and @leader(group[0], level) == leader and @is_group_of(group, group[0], level)
+  } by {
+    @led_by(keys, leader, level, group)
+  }
+
+  prove every key, _ in @keys {
+    by_leader.get(@leader(key, level)) is some(group) and group.has(key)
+  }
+
+  by_leader.values()
 }
 
 // Returns the number of keys in a key's group, counting itself, or none for an unknown key.
@@ -218,6 +258,13 @@ pub fn Groups.cutoff(self, count: Int) -> Cutoff<Level> {
   if reached == count { :at(level) } else { :skipped(level, reached) }
 }
 
+fn Groups.leader(self, key: K, level: Level) -> Size? {
+  claim never panics
+  claim terminates
+
+  @forest.leader(try @keys.position(key), level)
+}
+
 fn Groups.node_or_add(edit self, key: K) -> Size {
   claim @keys.position(key) == result and identical(@links, old @links)
   claim every other: K {
@@ -240,6 +287,8 @@ fn check_level<Level: Ordered>(level: Level) fails UnorderedLevel {
   if level != level { fail UnorderedLevel {} }
 }
 
+// The claims above are written in these terms, and those in joining.stet.
+
 spec fn Groups.share_a_leader(self, a: K, b: K, level: Level) -> Bool {
   a == b
     or (@keys.position(a) is some(first)
@@ -255,4 +304,11 @@ pub spec fn Groups.groups_left(self, level: Level) -> Int {
 // There are at most `count` groups from this level up, and more below it.
 pub spec fn Groups.first_falls_to(self, count: Int, lowest: Level) -> Bool {
   lowest == lowest and every level: Level { (@groups_left(level) <= count) == (lowest <= level) }
+}
+
+// The list has each key that's joined to `key`, just once, in ascending order.
+pub spec fn Groups.is_group_of(self, keys: [K], key: K, level: Level) -> Bool {
+  (every other: K {
+    keys.count_of(other) == Int(joined(@links, key, other, level))
+  }) and every i in 1..keys.size { keys[i - 1] <= keys[i] }
 }

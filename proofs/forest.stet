@@ -382,3 +382,99 @@ pub proof fn Forest.groups_nest(self, a: Int, b: Int) {
     top_of_top(@nodes, b, low, high)
   }
 }
+
+// Where a node's edge leads, if it's at or below a level, and otherwise -1.
+spec fn parent_at<Level: Ordered + Owned>(nodes: [Node<Level>], node: Int, level: Level) -> Int {
+  if nodes.get(node)?.edge is some(edge) and edge.level <= level { edge.parent } else { -1 }
+}
+
+proof fn listed_once<Level: Ordered + Copy + Owned>(
+  nodes: [Node<Level>],
+  tally: Tally<(Level, Size)>,
+  parent: Size,
+  level: Level,
+  found: [(Level, Size)],
+  children: [Size],
+  child: Size,
+) {
+  require is_ranked(nodes), lists_children(tally, nodes, parent, -1), level == level
+  require every key: (Level, Size) {
+    found.count(each => each == key) == Int(key <= (level, nodes.size) and tally.weight_of(key) > 0)
+  }
+
+  require every key in found { key == key }
+  require children == found.map(key => key.1)
+  claim children.count_of(child) == Int(parent_at(nodes, child, level) == parent)
+
+  spec sought: (Level, Size) = (nodes.get(child)?.edge?.level else level, child)
+  prove every key in found { tally.weight_of(key) > 0 } by {
+    count_range(found, each => each == key)
+  }
+
+  prove children.count_of(child) == found.count(each => each.1 == child)
+  count_same(found, each => each.1 == child, each => each == sought)
+}
+
+// The members are the leader and the children of those that are done, once each.
+spec fn is_expanded<Level: Ordered + Owned>(
+  nodes: [Node<Level>],
+  leader: Int,
+  level: Level,
+  done: [Size],
+  members: [Size],
+) -> Bool {
+  every node: Size {
+    members.count_of(node) == Int(
+      node == leader
+        or (parent_at(nodes, node, level) >= 0
+          and done.count_of(Size(parent_at(nodes, node, level))) > 0)
+    )
+  }
+}
+
+proof fn expand_one<Level: Ordered + Owned>(
+  nodes: [Node<Level>],
+  leader: Int,
+  level: Level,
+  before: [Size],
+  done: Size,
+  after: [Size],
+) {
+  require done < before.size,
+    is_expanded(nodes, leader, level, before[..done], before),
+    before.is_prefix_of(after),
+    parent_at(nodes, leader, level) < 0
+  require every child: Size {
+    after.count_of(child)
+      == before.count_of(child) + Int(parent_at(nodes, child, level) == before[done])
+  }
+
+  claim is_expanded(nodes, leader, level, after[..done + 1], after)
+
+  prove after[..done + 1] == before[..done] + [before[done]]
+  prove before == before[..done] + [before[done]] + before[done + 1..]
+  prove before.count_of(before[done]) <= 1
+  prove before[..done].count_of(before[done]) == 0
+  prove every node: Size {
+    after[..done + 1].count_of(node) == before[..done].count_of(node) + Int(node == before[done])
+  }
+}
+
+proof fn fully_expanded<Level: Ordered + Owned>(
+  nodes: [Node<Level>],
+  leader: Int,
+  level: Level,
+  members: [Size],
+  node: Size,
+) {
+  require is_ranked(nodes),
+    is_expanded(nodes, leader, level, members, members),
+    0 <= leader < nodes.size,
+    parent_at(nodes, leader, level) < 0
+  decreases headroom(nodes, node)
+  claim members.count_of(node) == Int(node < nodes.size and top(nodes, node, level) == leader)
+
+  if nodes.get(node)?.edge is some(edge) {
+    fully_expanded(nodes, leader, level, members, edge.parent)
+  }
+}

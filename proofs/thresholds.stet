@@ -1,0 +1,43 @@
+part of thresholds
+
+proof fn keys_of_nodes<K: Key + Copy + Owned>(map: Map<K, ()>, nodes: [Size], keys: [K], key: K) {
+  require keys.size == nodes.size,
+    every i, node in nodes { node < map.size and keys[i] == map.key_at(node) }
+  decreases nodes.size
+  claim keys.count_of(key) == if map.position(key) is some(node) { nodes.count_of(node) } else { 0 }
+
+  if nodes.size > 0 {
+    keys_of_nodes(map, nodes[..nodes.size - 1], keys[..keys.size - 1], key)
+  }
+}
+
+proof fn keys_once<K: Key + Copy + Owned>(map: Map<K, ()>, keys: [K]) {
+  require is_permutation(keys, map.keys())
+  claim every key: K { keys.count_of(key) == Int(map.has(key)) } by {
+    permutation_count_of(keys, map.keys(), key)
+  }
+
+  claim every key in keys { map.has(key) }
+}
+
+proof fn Groups.led_by(self, keys: [K], leader: Size?, level: Level, group: [K]) {
+  require every key: K { keys.count_of(key) == Int(@has(key)) }
+  require every key in keys { @has(key) }
+  require every i in 0..keys.size {
+    every j in 0..i { keys[j] <= keys[i] }
+  }
+
+  require group.size > 0, group == keys.filter(key => @leader(key, level) == leader)
+  claim @has(group[0])
+    and @leader(group[0], level) == leader
+    and @is_group_of(group, group[0], level)
+
+  prove every key: K {
+    group.count_of(key) == Int(@has(key) and @leader(key, level) == leader)
+  }
+
+  prove group.count_of(group[0]) > 0
+  prove every i in 0..group.size {
+    every j in 0..i { group[j] <= group[i] }
+  }
+}
