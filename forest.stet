@@ -8,7 +8,7 @@
 // level, and everything below it is in that group by then. That keeps paths to about ln(n) edges,
 // and makes a group's size a sum over its leader's children.
 
-part proofs/forest
+part proofs/forest, proofs/sizes
 
 import splitmix
 import ./tally { Tally }
@@ -218,8 +218,9 @@ pub fn Forest.join(edit self, a: Size, b: Size, level: Level) -> Level? {
 // Only nodes on those paths change size. Each is reached after all that it outranks, so its size is
 // final by then.
 fn Forest.splice(edit self, a: Size, b: Size, level: Level) -> Level? {
-  proved require @is_linked(), max(a, b) < @size(), level == level, not @are_together(a, b, level)
-  claim @is_linked() and @size() == (old self).size()
+  proved require @is_linked(), @is_sized()
+  proved require max(a, b) < @size(), level == level, not @are_together(a, b, level)
+  claim @is_linked() and @is_sized() and @size() == (old self).size()
   claim group_alike(old @nodes, a, b, level, @nodes, a, a, level)
   claim every cut: Level {
     (old self).are_together(a, b, cut) == (result is some(met) and met <= cut)
@@ -235,6 +236,7 @@ fn Forest.splice(edit self, a: Size, b: Size, level: Level) -> Level? {
       and pending == pending
     invariant group_alike(old @nodes, a, b, level, @nodes, lower, upper, pending)
     invariant meet_alike(old @nodes, a, b, @nodes, lower, upper, pending)
+    invariant @is_sized_off_paths(lower, upper)
     decreases headroom(@nodes, lower) + headroom(@nodes, upper)
 
     if @outranks(lower, upper) { swap(edit lower, edit upper) }
@@ -253,30 +255,36 @@ fn Forest.splice(edit self, a: Size, b: Size, level: Level) -> Level? {
     (lower, pending) = (displaced.parent, displaced.level)
   }
 
+  @record_sizes_from(upper)
   pending
 }
 
 // Puts a leader's group under that of `upper` from some level up, and returns the edge that it had.
 fn Forest.demote(edit self, lower: Size, upper: Size, level: Level) -> Edge<Level>? {
   proved require @is_linked(), is_above(@nodes, upper, lower), level == level
-  proved require @leader_of(lower, level) == lower
+  proved require @leader_of(lower, level) == lower, @is_sized_off_paths(lower, upper)
   claim @is_linked()
     and same_ranks(old @nodes, @nodes)
     and identical(result, old @nodes[lower].edge)
   claim is_displaced(old @nodes, @nodes, lower, upper, level)
+  claim @is_sized_off_paths(result?.parent else upper, upper)
 
   // It no longer leads at that level or above, so it hands over the children that it has there.
   while @children[lower].last_key() is some((child_level, child)) and level <= child_level {
     invariant @is_linked() and is_handed_over(old @nodes, @nodes, lower, upper, level)
+    invariant @is_sized_off_paths(lower, upper)
 
-    spec before = @nodes
+    spec before = self
     _ = @reattach(child, upper, child_level)
-    proof hand_over(old @nodes, before, @nodes, lower, upper, level, child, child_level)
+    proof hand_over(old @nodes, before.nodes, @nodes, lower, upper, level, child, child_level)
+    proof stays_sized(before, self, child, upper, child_level, lower)
   }
 
-  spec before = @nodes
+  spec before = self
+  prove before.has_children_below(lower, level)
   displaced = @reattach(lower, upper, level)
-  proof displace(old @nodes, before, @nodes, lower, upper, level)
+  proof displace(old @nodes, before.nodes, @nodes, lower, upper, level)
+  proof stays_sized(before, self, lower, upper, level, displaced?.parent else upper)
   displaced
 }
 
@@ -285,6 +293,7 @@ fn Forest.reattach(edit self, node: Size, target: Size, level: Level) -> Edge<Le
   proved require @is_linked(), is_above(@nodes, target, node), level == level
   claim @is_linked() and is_reattached(old @nodes, @nodes, node, target, level)
   claim identical(result, old @nodes[node].edge)
+  claim @has_sized_since(old self, node)
 
   replacement = Edge { parent: @leader(target, level), level }
   displaced = replace(edit @nodes[node].edge, replacement)
@@ -296,7 +305,7 @@ fn Forest.reattach(edit self, node: Size, target: Size, level: Level) -> Edge<Le
 // Writes the size of a node's subtree in its parent's list of children.
 fn Forest.record_size(edit self, node: Size) {
   proved require is_ranked(@nodes), @lists_all_but(node), node < @size()
-  claim @is_linked()
+  claim @is_linked() and @has_sized_since(old self, node)
 
   edge = @nodes[node].edge else return
   size = 1 + @children[node].total()
@@ -304,12 +313,12 @@ fn Forest.record_size(edit self, node: Size) {
 }
 
 fn Forest.record_sizes_from(edit self, node: Size) {
-  proved require @is_linked(), node < @size()
-  claim @is_linked()
+  proved require @is_linked(), @is_sized_off_paths(node, node), node < @size()
+  claim @is_linked() and @is_sized()
 
   var at = node
   while @nodes[at].edge?.parent is some(parent) {
-    invariant @is_linked() and at < @size()
+    invariant @is_linked() and @is_sized_off_paths(at, at) and at < @size()
     decreases headroom(@nodes, at)
 
     @record_size(at)
@@ -325,7 +334,7 @@ fn Forest.outranks(self, a: Size, b: Size) -> Bool {
 
 pub spec fn Forest.size(self) -> Int { @nodes.size }
 
-pub spec fn Forest.is_valid(self) -> Bool { @is_linked() and @merges.is_valid() }
+pub spec fn Forest.is_valid(self) -> Bool { @is_linked() and @is_sized() and @merges.is_valid() }
 
 pub spec fn Forest.merges_up_to(self, level: Level) -> Int { @merges.sum_up_to(level) }
 
