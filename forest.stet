@@ -11,7 +11,7 @@
 part proofs/forest, proofs/sizes
 
 import splitmix
-import ./tally { Tally }
+import ./tally { Tally, equal_keys }
 
 type Edge<Level: Owned> { parent: Size, level: Level }
 type Node<Level: Owned> { rank: u64, edge: Edge<Level>? }
@@ -143,18 +143,35 @@ fn Forest.children_up_to(self, parent: Size, level: Level) -> List<Size> {
 }
 
 pub fn Forest.group_size(self, node: Size, level: Level) -> Size {
-  proved require @is_valid(), node < @size()
+  proved require @is_valid(), node < @size(), level == level
+  claim result == @member_count(node, level)
 
+  proof @size_is_recorded(node, level)
   1 + @children[@leader(node, level)].total_up_to((level, @nodes.size))
 }
 
 // Returns the lowest level at which a node's group has more than `size` members, if there is one.
 pub fn Forest.level_with_more_than(self, node: Size, size: Size) -> Level? {
-  require size > 0
+  proved require @is_valid(), node < @size(), size > 0
+  claim if result is some(lowest) { lowest == lowest }
+  claim every level: Level {
+    (@member_count(node, level) > size) == (result is some(lowest) and lowest <= level)
+  }
 
   var at = node, entered: Level? = none
   loop {
-    if @children[at].key_reaching(size) is some((level, _)) {
+    invariant at < @size() and (entered is not some(level) or level == level)
+    invariant if entered is some(level) and @nodes[at].edge is some(edge) { level < edge.level }
+    invariant every level: Level {
+      (@member_count(node, level) > size)
+        == (@member_count(at, level) > size and (entered is not some(later) or later <= level))
+    }
+
+    decreases headroom(@nodes, at)
+
+    reached = @children[at].key_reaching(size)
+    proof @outgrows(at, size, reached)
+    if reached is some((level, _)) {
       // The node may have entered this group only after it reached that size.
       return if entered is some(later) and level < later { later } else { level }
     }
@@ -342,4 +359,10 @@ pub spec fn Forest.leader_of(self, node: Int, level: Level) -> Int { top(@nodes,
 
 pub spec fn Forest.are_together(self, a: Int, b: Int, level: Level) -> Bool {
   @leader_of(a, level) == @leader_of(b, level)
+}
+
+pub spec fn Forest.member_count(self, node: Int, level: Level) -> Int {
+  opaque
+
+  range_list(0, @size()).count(other => @are_together(node, other, level))
 }

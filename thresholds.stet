@@ -214,16 +214,31 @@ pub fn Groups.all_groups(self, level: Level) -> List<List<K>> fails UnorderedLev
 
 // Returns the number of keys in a key's group, counting itself, or none for an unknown key.
 pub fn Groups.group_size(self, key: K, level: Level) -> Size? fails UnorderedLevel {
+  claim fails == (level != level)
+  claim if succeeds { (result is not none) == @has(key) }
+  claim if succeeds and result is some(size) { size == @joined_count(key, level) }
+
   check_level(level)
-  @forest.group_size(try @keys.position(key), level)
+  node = try @keys.position(key)
+  proof @counts_agree(key, node)
+  @forest.group_size(node, level)
 }
 
 // Returns each level at which a key's group grows, from the lowest, with its size there. Below them
 // all, the key is alone. Returns none for an unknown key.
 pub fn Groups.growth(self, key: K) -> List<Growth<Level>>? {
+  claim (result is not none) == @has(key)
+  claim if result is some(steps) {
+    @is_growth_so_far(key, steps)
+      and every level: Level { @joined_count(key, level) <= size_after(steps) }
+  }
+
   node = try @keys.position(key)
+  proof @counts_agree(key, node)
   var steps = List<Growth<Level>>(), size: Size = 1
   while @forest.level_with_more_than(node, size) is some(level) {
+    invariant @is_growth_so_far(key, steps) and size == size_after(steps) > 0
+
     size = @forest.group_size(node, level)
     steps.push(Growth { level, size })
   }
@@ -312,3 +327,21 @@ pub spec fn Groups.is_group_of(self, keys: [K], key: K, level: Level) -> Bool {
     keys.count_of(other) == Int(joined(@links, key, other, level))
   }) and every i in 1..keys.size { keys[i - 1] <= keys[i] }
 }
+
+// The number of keys that are joined to a key, counting itself.
+pub spec fn Groups.joined_count(self, key: K, level: Level) -> Int {
+  opaque
+
+  @keys.keys().count(other => joined(@links, key, other, level))
+}
+
+// Each step is at the lowest level where the group is larger than before, and has its size there.
+pub spec fn Groups.is_growth_so_far(self, key: K, steps: [Growth<Level>]) -> Bool {
+  every i, step in steps {
+    step.size == @joined_count(key, step.level) > size_after(steps[..i]) and every level: Level {
+      (@joined_count(key, level) > size_after(steps[..i])) == (step.level <= level)
+    }
+  }
+}
+
+pub spec fn size_after<Level: Owned>(steps: [Growth<Level>]) -> Int { steps.last()?.size else 1 }

@@ -103,3 +103,265 @@ proof fn stays_sized<Level: Ordered + Copy + Owned>(
   higher_paths_stay(before.nodes, after.nodes, node, parent)
   prove is_rising(after.nodes)
 }
+
+// Whether a climb at some level passes through a node.
+spec fn passes<Level: Ordered + Owned>(
+  nodes: [Node<Level>],
+  start: Int,
+  node: Int,
+  level: Level,
+) -> Bool {
+  decreases max(headroom(nodes, start), 0)
+  claim if result { node == start or is_above(nodes, node, start) }
+
+  parent = parent_at(nodes, start, level)
+  node == start
+    or (nodes.size <= 1 << 56
+      and is_above(nodes, parent, start)
+      and passes(nodes, parent, node, level))
+}
+
+// The entry, among a node's children, by which a climb comes to it.
+spec fn way_in<Level: Ordered + Copy + Owned>(
+  nodes: [Node<Level>],
+  start: Int,
+  node: Int,
+  level: Level,
+) -> (Level, Size)? {
+  decreases max(headroom(nodes, start), 0)
+
+  edge = try nodes.get(start)?.edge
+  if not (nodes.size <= 1 << 56 and edge.level <= level and is_above(nodes, edge.parent, start)) {
+    return none
+  }
+
+  if edge.parent == node {
+    (edge.level, Size(start))
+  } else {
+    way_in(nodes, edge.parent, node, level)
+  }
+}
+
+proof fn comes_by_a_child<Level: Ordered + Copy + Owned>(
+  nodes: [Node<Level>],
+  start: Int,
+  node: Int,
+  level: Level,
+) {
+  require is_ranked(nodes), 0 <= start < nodes.size
+  decreases headroom(nodes, start)
+  claim (way_in(nodes, start, node, level) is not none)
+    == (start != node and passes(nodes, start, node, level))
+  claim if way_in(nodes, start, node, level) is some(key) {
+    has_edge(nodes, key.1, node, key.0) and key.0 <= level
+  }
+
+  claim if parent_at(nodes, node, level) < 0 {
+    passes(nodes, start, node, level) == (top(nodes, start, level) == node)
+  }
+
+  if nodes[start].edge is some(edge) { comes_by_a_child(nodes, edge.parent, node, level) }
+}
+
+proof fn comes_by_this_child<Level: Ordered + Copy + Owned>(
+  nodes: [Node<Level>],
+  start: Int,
+  node: Int,
+  level: Level,
+  key: (Level, Size),
+) {
+  require is_ranked(nodes),
+    0 <= start < nodes.size,
+    has_edge(nodes, key.1, node, key.0),
+    key.0 <= level
+  decreases headroom(nodes, start)
+  claim (way_in(nodes, start, node, level) is some(way) and way == key)
+    == passes(nodes, start, key.1, level)
+
+  if nodes[start].edge is some(edge) { comes_by_this_child(nodes, edge.parent, node, level, key) }
+}
+
+spec fn passing_count<Level: Ordered + Owned>(
+  nodes: [Node<Level>],
+  node: Int,
+  level: Level,
+) -> Int {
+  opaque
+
+  range_list(0, nodes.size).count(start => passes(nodes, start, node, level))
+}
+
+// Each child's recorded size counts the climbs that come in by it.
+proof fn Forest.children_count_climbs(self, node: Int, level: Level) {
+  require @is_linked(), @is_sized(), 0 <= node < @size(), level == level
+  decreases (1 << 130) - headroom(@nodes, node)
+  claim 1 + @children[node].sum_up_to((level, @nodes.size)) == passing_count(@nodes, node, level)
+
+  spec limit: (Level, Size) = (level, @nodes.size)
+  spec all = range_list(0, @nodes.size)
+  spec children = @children[node]
+  prove lists_children(children, @nodes, node, -1)
+  prove every key: (Level, Size) {
+    if key <= limit and children.weight_of(key) > 0 {
+      all.count(i => way_in(@nodes, i, node, level) is some(its) and its == key)
+        == children.weight_of(key)
+    }
+  } by {
+    prove has_edge(@nodes, key.1, node, key.0) and key.0 <= level
+    @children_count_climbs(key.1, level)
+    @child_size(node, key, level)
+    climbs_by_child(@nodes, node, level, key)
+  }
+
+  children.sum_is_count(limit, @nodes.size, i => way_in(@nodes, i, node, level))
+  prove every i in all {
+    passes(@nodes, i, node, level)
+      == (i == node
+        or (way_in(@nodes, i, node, level) is some(key)
+          and key <= limit
+          and children.weight_of(key) > 0))
+  } by {
+    comes_by_a_child(@nodes, i, node, level)
+  }
+
+  comes_by_a_child(@nodes, node, node, level)
+  count_differs_at(
+    all,
+    node,
+    i => passes(@nodes, i, node, level),
+    i => way_in(@nodes, i, node, level) is some(key)
+      and key <= limit
+      and children.weight_of(key) > 0,
+  )
+  prove passing_count(@nodes, node, level) == all.count(i => passes(@nodes, i, node, level)) by {
+    unfold passing_count(@nodes, node, level)
+  }
+}
+
+proof fn climbs_by_child<Level: Ordered + Copy + Owned>(
+  nodes: [Node<Level>],
+  node: Int,
+  level: Level,
+  key: (Level, Size),
+) {
+  require is_ranked(nodes), has_edge(nodes, key.1, node, key.0), key.0 <= level
+
+  spec all = range_list(0, nodes.size)
+  claim all.count(i => way_in(nodes, i, node, level) is some(its) and its == key)
+      == passing_count(nodes, key.1, level) by {
+    unfold passing_count(nodes, key.1, level)
+  }
+
+  prove every i in all {
+    (way_in(nodes, i, node, level) is some(its) and its == key) == passes(nodes, i, key.1, level)
+  } by {
+    comes_by_this_child(nodes, i, node, level, key)
+  }
+
+  count_same(
+    all,
+    i => way_in(nodes, i, node, level) is some(its) and its == key,
+    i => passes(nodes, i, key.1, level),
+  )
+}
+
+// Since levels rise, a child's whole subtree is in the group by the time that the child is.
+proof fn Forest.child_size(self, node: Int, key: (Level, Size), level: Level) {
+  require @is_linked(), @is_sized(), has_edge(@nodes, key.1, node, key.0), key.0 <= level
+  claim @children[node].weight_of(key) == 1 + @children[key.1].sum_up_to((level, @nodes.size))
+
+  prove lists_children(@children[key.1], @nodes, key.1, -1) and @has_right_size(key.1)
+
+  equal_keys(@children[node], key)
+  @children[key.1].sum_is_total((level, @nodes.size))
+}
+
+proof fn Forest.size_is_recorded(self, node: Int, level: Level) {
+  require @is_linked(), @is_sized(), 0 <= node < @size(), level == level
+
+  spec leader = top(@nodes, node, level)
+  claim @member_count(node, level) == 1 + @children[leader].sum_up_to((level, @nodes.size))
+
+  spec all = range_list(0, @nodes.size)
+  top_is_on_path(@nodes, node, level)
+  @children_count_climbs(leader, level)
+  prove every i in all {
+    passes(@nodes, i, leader, level) == @are_together(node, i, level)
+  } by {
+    comes_by_a_child(@nodes, i, leader, level)
+  }
+
+  count_same(all, i => passes(@nodes, i, leader, level), i => @are_together(node, i, level))
+  prove @member_count(node, level) == passing_count(@nodes, leader, level) by {
+    unfold passing_count(@nodes, leader, level)
+    unfold @member_count(node, level)
+  }
+}
+
+pub proof fn Forest.groups_only_grow(self, a: Int, b: Int, low: Level, high: Level) {
+  require is_ranked(@nodes),
+    0 <= a < @size(),
+    0 <= b < @size(),
+    low <= high,
+    @are_together(a, b, high)
+  claim @member_count(a, low) <= @member_count(b, high) by {
+    unfold @member_count(a, low)
+    unfold @member_count(b, high)
+  }
+
+  prove every i in 0..@size() {
+    if @are_together(a, i, low) { @are_together(b, i, high) }
+  } by {
+    @groups_nest(a, i)
+  }
+}
+
+// A group outgrows a size either by its own leader's children, or once it has followed its edge.
+proof fn Forest.outgrows(self, at: Int, size: Int, reached: (Level, Size)?) {
+  require @is_linked(), @is_sized(), 0 <= at < @size(), size > 0
+  require if reached is some(key) { @children[at].weight_of(key) > 0 }
+  require every key: (Level, Size) {
+    (@children[at].sum_up_to(key) >= size) == (reached is some(lowest) and lowest <= key)
+  }
+
+  claim every level: Level {
+    (@member_count(at, level) > size)
+      == if reached is some(key) {
+        key.0 <= level
+      } else {
+        @nodes[at].edge is some(edge)
+          and edge.level <= level
+          and @member_count(edge.parent, level) > size
+      }
+  } by {
+    prove lists_children(@children[at], @nodes, at, -1)
+    if level != level {
+      @alone_at_nan(at, level)
+    } else if @nodes[at].edge is some(edge) and edge.level <= level {
+      @size_is_recorded(at, level)
+      @size_is_recorded(edge.parent, level)
+      if reached is some(key) {
+        prove has_edge(@nodes, key.1, at, key.0) and key.0 < edge.level
+        @size_is_recorded(at, key.0)
+        prove @children[at].sum_up_to((key.0, @nodes.size)) >= size
+        @groups_only_grow(at, at, key.0, level)
+      }
+    } else {
+      @size_is_recorded(at, level)
+      prove (@children[at].sum_up_to((level, @nodes.size)) >= size)
+        == (reached is some(key) and key.0 <= level)
+    }
+  }
+}
+
+proof fn Forest.alone_at_nan(self, node: Int, level: Level) {
+  require 0 <= node < @size(), every other: Level { not other <= level }
+  claim @member_count(node, level) == 1 by { unfold @member_count(node, level) }
+
+  count_differs_at(
+    range_list(0, @size()),
+    node,
+    other => @are_together(node, other, level),
+    _ => false,
+  )
+}

@@ -71,7 +71,7 @@ proof fn splits<K: Ordered + Copy + Owned>(tally: Tally<K>, limit: K) {
 }
 
 // Two floats can be equal without being identical.
-proof fn equal_keys<K: Ordered + Copy + Owned>(tally: Tally<K>, key: K) {
+pub proof fn equal_keys<K: Ordered + Copy + Owned>(tally: Tally<K>, key: K) {
   claim every other: K {
     if other == key { tally.weight_of(other) == tally.weight_of(key) }
   }
@@ -80,4 +80,64 @@ proof fn equal_keys<K: Ordered + Copy + Owned>(tally: Tally<K>, key: K) {
     equal_keys(branch.left, key)
     equal_keys(branch.right, key)
   }
+}
+
+// If each weight counts the numbers that have its key, then a running total counts them too.
+pub proof fn Tally.sum_is_count(self, limit: K, n: Int, key_of: fn(Int) -> K?) {
+  require @is_valid()
+  require every key: K {
+    if key <= limit and @weight_of(key) > 0 {
+      range_list(0, n).count(i => key_of(i) is some(its) and its == key) == @weight_of(key)
+    }
+  }
+
+  claim @sum_up_to(limit)
+    == range_list(0, n).count(i => key_of(i) is some(key) and key <= limit and @weight_of(key) > 0)
+
+  if @root is some(branch) {
+    prove every key: K {
+      if branch.left.weight_of(key) > 0 { branch.left.weight_of(key) == @weight_of(key) }
+    }
+
+    prove every key: K {
+      if branch.right.weight_of(key) > 0 { branch.right.weight_of(key) == @weight_of(key) }
+    }
+
+    prove @weight_of(branch.key) == branch.weight
+    branch.left.sum_is_count(limit, n, key_of)
+    branch.right.sum_is_count(limit, n, key_of)
+    count_in_three(
+      range_list(0, n),
+      i => key_of(i) is some(key) and key <= limit and @weight_of(key) > 0,
+      i => key_of(i) is some(key) and key <= limit and branch.left.weight_of(key) > 0,
+      i => key_of(i) is some(key) and key <= limit and branch.right.weight_of(key) > 0,
+      i => key_of(i) is some(key) and key == branch.key,
+      branch.key <= limit,
+    )
+  }
+}
+
+proof fn count_in_three(
+  numbers: [Int],
+  whole: fn(Int) -> Bool,
+  left: fn(Int) -> Bool,
+  right: fn(Int) -> Bool,
+  own: fn(Int) -> Bool,
+  has_own: Bool,
+) {
+  require every i in numbers {
+    Int(whole(i)) == Int(left(i)) + Int(right(i)) + Int(has_own and own(i))
+  }
+
+  claim numbers.count(whole)
+    == numbers.count(left) + numbers.count(right) + if has_own { numbers.count(own) } else { 0 }
+}
+
+pub proof fn Tally.sum_is_total(self, limit: K) {
+  require @is_valid(),
+    every key: K {
+      if @weight_of(key) > 0 { key <= limit }
+    }
+
+  claim @sum_up_to(limit) == @total()
 }

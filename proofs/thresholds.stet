@@ -41,3 +41,32 @@ proof fn Groups.led_by(self, keys: [K], leader: Size?, level: Level, group: [K])
     every j in 0..i { group[j] <= group[i] }
   }
 }
+
+proof fn Groups.counts_agree(self, key: K, node: Int) {
+  require @keys.position(key) == node
+  claim every level: Level {
+    @joined_count(key, level) == @forest.member_count(node, level)
+  } by {
+    prove every i, other in @keys.keys() {
+      @keys.position(other) == i
+        and joined(@links, key, other, level) == @forest.are_together(node, i, level)
+    }
+
+    count_by_position(
+      @keys.keys(),
+      other => joined(@links, key, other, level),
+      i => @forest.are_together(node, i, level),
+    )
+    unfold @joined_count(key, level)
+    unfold @forest.member_count(node, level)
+  }
+}
+
+proof fn count_by_position<T: Exact>(
+  items: [T],
+  by_item: fn(T) -> Bool,
+  by_position: fn(Int) -> Bool,
+) {
+  require every i, item in items { by_item(item) == by_position(i) }
+  claim items.count(by_item) == range_list(0, items.size).count(by_position)
+}
