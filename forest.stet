@@ -45,11 +45,6 @@ pub fn Forest.add_node(edit self) {
 
   @nodes.push(Node { rank: splitmix.next(edit @random_state), edge: none })
   @children.push(Tally())
-  prove every node in 0..(old self).size() {
-    every level: Level { top(@nodes, node, level) == top(old @nodes, node, level) }
-  } by {
-    top_after_push(old @nodes, @nodes, node, level)
-  }
 }
 
 pub fn Forest.leader(self, node: Size, level: Level) -> Size {
@@ -58,6 +53,7 @@ pub fn Forest.leader(self, node: Size, level: Level) -> Size {
 
   var at = node
   while @nodes[at].edge is some(edge) and edge.level <= level {
+    // Every node on the way has the same leader.
     invariant at < @size() and top(@nodes, at, level) == top(@nodes, node, level)
     decreases headroom(@nodes, at)
 
@@ -288,6 +284,7 @@ fn Forest.demote(edit self, lower: Size, upper: Size, level: Level) -> Edge<Leve
 
   // It no longer leads at that level or above, so it hands over the children that it has there.
   while @children[lower].last_key() is some((child_level, child)) and level <= child_level {
+    // Moving a child changes no grouping, given the link that's about to be made.
     invariant @is_linked() and is_handed_over(old @nodes, @nodes, lower, upper, level)
     invariant @is_sized_off_paths(lower, upper)
 
@@ -298,7 +295,6 @@ fn Forest.demote(edit self, lower: Size, upper: Size, level: Level) -> Edge<Leve
   }
 
   spec before = self
-  prove before.has_children_below(lower, level)
   displaced = @reattach(lower, upper, level)
   proof displace(old @nodes, before.nodes, @nodes, lower, upper, level)
   proof stays_sized(before, self, lower, upper, level, displaced?.parent else upper)
@@ -347,7 +343,8 @@ fn Forest.outranks(self, a: Size, b: Size) -> Bool {
   @nodes[a].rank > @nodes[b].rank or (@nodes[a].rank == @nodes[b].rank and a > b)
 }
 
-// The claims above are written in these terms, and those in proofs/forest.stet.
+// The claims above are written in these terms, and those in proofs/. Where one says that a level
+// equals itself, it means that the level isn't NaN.
 
 pub spec fn Forest.size(self) -> Int { @nodes.size }
 

@@ -104,11 +104,8 @@ pub proof fn more_links_join_more<K: Key + Owned, Level: Ordered + Owned>(
   decreases links.size
   claim if joined(links, x, y, cut) { joined(more, x, y, cut) }
 
-  joined_is_an_equivalence(more, x, y, y, cut)
   if links.size > 0 {
-    link = links[links.size - 1]
     earlier = links[..links.size - 1]
-    prove are_among(earlier, more)
     prove every p: K {
       every q: K {
         if joined(earlier, p, q, cut) { joined(more, p, q, cut) }
@@ -134,8 +131,6 @@ pub proof fn more_links_join_more<K: Key + Owned, Level: Ordered + Owned>(
     } by {
       joined_is_an_equivalence(more, p, q, r, cut)
     }
-
-    prove if link.level <= cut { joined(more, link.a, link.b, cut) }
   }
 }
 

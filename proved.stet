@@ -23,6 +23,7 @@ pub proof fn arrival_order_is_ignored(one: Places, other: Places, a: Text, b: Te
   prove every cut: F64 {
     joining.joined(one.links, a, b, cut) == joining.joined(other.links, a, b, cut)
   } by {
+    // Each list of links joins all that the other does.
     joining.more_links_join_more(one.links, other.links, a, b, cut)
     joining.more_links_join_more(other.links, one.links, a, b, cut)
   }

@@ -47,11 +47,6 @@ pub fn Tally.key_reaching(self, goal: Size) -> K? {
   }
 
   branch = try @root
-  prove every key: K {
-    if @is_valid() { branch.splits_at(key) }
-  } by {
-    splits(self, key)
-  }
 
   if branch.left.root is not none and goal <= branch.left.total() {
     return branch.left.key_reaching(goal)

@@ -150,22 +150,6 @@ spec fn without_edge<Level: Copy + Owned>(nodes: [Node<Level>], node: Int) -> [N
   nodes.with_item_at(node, Node { rank: nodes[node].rank, edge: none })
 }
 
-proof fn top_after_push<Level: Ordered + Owned>(
-  before: [Node<Level>],
-  after: [Node<Level>],
-  node: Int,
-  level: Level,
-) {
-  require is_ranked(before),
-    after.size <= 1 << 56,
-    before.is_prefix_of(after),
-    0 <= node < before.size
-  decreases headroom(before, node)
-  claim top(after, node, level) == top(before, node, level)
-
-  if before[node].edge is some(edge) { top_after_push(before, after, edge.parent, level) }
-}
-
 // An edge affects just the climbs that would have stopped at its node.
 proof fn top_with_edge<Level: Ordered + Owned>(
   bare: [Node<Level>],
@@ -237,7 +221,6 @@ proof fn top_after_reattach<Level: Ordered + Copy + Owned>(
   claim if is_above(before, x, node) { top(bare, x, cut) != node }
 
   prove differ_only_at(bare, before, node) and differ_only_at(bare, after, node)
-  top_with_edge(bare, before, node, x, cut)
   top_with_edge(bare, after, node, x, cut)
   if level <= cut {
     top_of_top(before, target, level, cut)
@@ -308,7 +291,6 @@ proof fn hand_over<Level: Ordered + Copy + Owned>(
     top(after, lower, cut) == top(before, lower, cut)
       and top(after, upper, cut) == top(before, upper, cut)
   } by {
-    top_after_reattach(before, after, child, upper, level, lower, cut)
     top_after_reattach(before, after, child, upper, level, upper, cut)
   }
 
@@ -350,7 +332,6 @@ proof fn displace<Level: Ordered + Copy + Owned>(
         and level <= cut
         and top(after, next, cut) == top(after, upper, cut))
   } by {
-    top_after_reattach(before, after, lower, upper, pending, lower, cut)
     top_after_reattach(before, after, lower, upper, pending, upper, cut)
     top_after_reattach(before, after, lower, upper, pending, next, cut)
   }
@@ -365,7 +346,6 @@ proof fn displace<Level: Ordered + Copy + Owned>(
   } by {
     top_after_reattach(before, after, lower, upper, pending, x, cut)
     top_after_reattach(before, after, lower, upper, pending, y, cut)
-    top_after_reattach(before, after, lower, upper, pending, lower, cut)
     top_after_reattach(before, after, lower, upper, pending, upper, cut)
     top_after_reattach(before, after, lower, upper, pending, next, cut)
   }
@@ -407,9 +387,6 @@ proof fn listed_once<Level: Ordered + Copy + Owned>(
   claim children.count_of(child) == Int(parent_at(nodes, child, level) == parent)
 
   spec sought: (Level, Size) = (nodes.get(child)?.edge?.level else level, child)
-  prove every key in found { tally.weight_of(key) > 0 } by {
-    count_range(found, each => each == key)
-  }
 
   prove children.count_of(child) == found.count(each => each.1 == child)
   count_same(found, each => each.1 == child, each => each == sought)
@@ -453,11 +430,6 @@ proof fn expand_one<Level: Ordered + Owned>(
 
   prove after[..done + 1] == before[..done] + [before[done]]
   prove before == before[..done] + [before[done]] + before[done + 1..]
-  prove before.count_of(before[done]) <= 1
-  prove before[..done].count_of(before[done]) == 0
-  prove every node: Size {
-    after[..done + 1].count_of(node) == before[..done].count_of(node) + Int(node == before[done])
-  }
 }
 
 proof fn fully_expanded<Level: Ordered + Owned>(

@@ -100,8 +100,6 @@ proof fn stays_sized<Level: Ordered + Copy + Owned>(
 
   top_is_on_path(before.nodes, target, level)
   higher_paths_stay(before.nodes, after.nodes, node, target)
-  higher_paths_stay(before.nodes, after.nodes, node, parent)
-  prove is_rising(after.nodes)
 }
 
 // Whether a climb at some level passes through a node.
@@ -200,14 +198,12 @@ proof fn Forest.children_count_climbs(self, node: Int, level: Level) {
   spec limit: (Level, Size) = (level, @nodes.size)
   spec all = range_list(0, @nodes.size)
   spec children = @children[node]
-  prove lists_children(children, @nodes, node, -1)
   prove every key: (Level, Size) {
     if key <= limit and children.weight_of(key) > 0 {
       all.count(i => way_in(@nodes, i, node, level) is some(its) and its == key)
         == children.weight_of(key)
     }
   } by {
-    prove has_edge(@nodes, key.1, node, key.0) and key.0 <= level
     @children_count_climbs(key.1, level)
     @child_size(node, key, level)
     climbs_by_child(@nodes, node, level, key)
@@ -233,9 +229,6 @@ proof fn Forest.children_count_climbs(self, node: Int, level: Level) {
       and key <= limit
       and children.weight_of(key) > 0,
   )
-  prove passing_count(@nodes, node, level) == all.count(i => passes(@nodes, i, node, level)) by {
-    unfold passing_count(@nodes, node, level)
-  }
 }
 
 proof fn climbs_by_child<Level: Ordered + Copy + Owned>(
@@ -248,21 +241,13 @@ proof fn climbs_by_child<Level: Ordered + Copy + Owned>(
 
   spec all = range_list(0, nodes.size)
   claim all.count(i => way_in(nodes, i, node, level) is some(its) and its == key)
-      == passing_count(nodes, key.1, level) by {
-    unfold passing_count(nodes, key.1, level)
-  }
+    == passing_count(nodes, key.1, level)
 
   prove every i in all {
     (way_in(nodes, i, node, level) is some(its) and its == key) == passes(nodes, i, key.1, level)
   } by {
     comes_by_this_child(nodes, i, node, level, key)
   }
-
-  count_same(
-    all,
-    i => way_in(nodes, i, node, level) is some(its) and its == key,
-    i => passes(nodes, i, key.1, level),
-  )
 }
 
 // Since levels rise, a child's whole subtree is in the group by the time that the child is.
@@ -270,10 +255,7 @@ proof fn Forest.child_size(self, node: Int, key: (Level, Size), level: Level) {
   require @is_linked(), @is_sized(), has_edge(@nodes, key.1, node, key.0), key.0 <= level
   claim @children[node].weight_of(key) == 1 + @children[key.1].sum_up_to((level, @nodes.size))
 
-  prove lists_children(@children[key.1], @nodes, key.1, -1) and @has_right_size(key.1)
-
   equal_keys(@children[node], key)
-  @children[key.1].sum_is_total((level, @nodes.size))
 }
 
 proof fn Forest.size_is_recorded(self, node: Int, level: Level) {
@@ -290,12 +272,6 @@ proof fn Forest.size_is_recorded(self, node: Int, level: Level) {
   } by {
     comes_by_a_child(@nodes, i, leader, level)
   }
-
-  count_same(all, i => passes(@nodes, i, leader, level), i => @are_together(node, i, level))
-  prove @member_count(node, level) == passing_count(@nodes, leader, level) by {
-    unfold passing_count(@nodes, leader, level)
-    unfold @member_count(node, level)
-  }
 }
 
 pub proof fn Forest.groups_only_grow(self, a: Int, b: Int, low: Level, high: Level) {
@@ -304,10 +280,7 @@ pub proof fn Forest.groups_only_grow(self, a: Int, b: Int, low: Level, high: Lev
     0 <= b < @size(),
     low <= high,
     @are_together(a, b, high)
-  claim @member_count(a, low) <= @member_count(b, high) by {
-    unfold @member_count(a, low)
-    unfold @member_count(b, high)
-  }
+  claim @member_count(a, low) <= @member_count(b, high)
 
   prove every i in 0..@size() {
     if @are_together(a, i, low) { @are_together(b, i, high) }
@@ -334,29 +307,22 @@ proof fn Forest.outgrows(self, at: Int, size: Int, reached: (Level, Size)?) {
           and @member_count(edge.parent, level) > size
       }
   } by {
-    prove lists_children(@children[at], @nodes, at, -1)
     if level != level {
       @alone_at_nan(at, level)
     } else if @nodes[at].edge is some(edge) and edge.level <= level {
-      @size_is_recorded(at, level)
       @size_is_recorded(edge.parent, level)
       if reached is some(key) {
         prove has_edge(@nodes, key.1, at, key.0) and key.0 < edge.level
         @size_is_recorded(at, key.0)
-        prove @children[at].sum_up_to((key.0, @nodes.size)) >= size
         @groups_only_grow(at, at, key.0, level)
       }
-    } else {
-      @size_is_recorded(at, level)
-      prove (@children[at].sum_up_to((level, @nodes.size)) >= size)
-        == (reached is some(key) and key.0 <= level)
     }
   }
 }
 
 proof fn Forest.alone_at_nan(self, node: Int, level: Level) {
   require 0 <= node < @size(), every other: Level { not other <= level }
-  claim @member_count(node, level) == 1 by { unfold @member_count(node, level) }
+  claim @member_count(node, level) == 1
 
   count_differs_at(
     range_list(0, @size()),

@@ -55,21 +55,6 @@ proof fn sum_bounds<K: Ordered + Copy + Owned>(tally: Tally<K>, limit: K) {
   }
 }
 
-// A running total only needs one side of a branch.
-spec fn Branch.splits_at(self, limit: K) -> Bool {
-  @left.sum_up_to(limit) <= @left.total()
-    and if @key <= limit {
-      @left.sum_up_to(limit) == @left.total()
-    } else {
-      @right.sum_up_to(limit) == 0
-    }
-}
-
-proof fn splits<K: Ordered + Copy + Owned>(tally: Tally<K>, limit: K) {
-  require tally.is_valid()
-  claim if tally.root is some(branch) { branch.splits_at(limit) }
-}
-
 // Two floats can be equal without being identical.
 pub proof fn equal_keys<K: Ordered + Copy + Owned>(tally: Tally<K>, key: K) {
   claim every other: K {
@@ -95,15 +80,6 @@ pub proof fn Tally.sum_is_count(self, limit: K, n: Int, key_of: fn(Int) -> K?) {
     == range_list(0, n).count(i => key_of(i) is some(key) and key <= limit and @weight_of(key) > 0)
 
   if @root is some(branch) {
-    prove every key: K {
-      if branch.left.weight_of(key) > 0 { branch.left.weight_of(key) == @weight_of(key) }
-    }
-
-    prove every key: K {
-      if branch.right.weight_of(key) > 0 { branch.right.weight_of(key) == @weight_of(key) }
-    }
-
-    prove @weight_of(branch.key) == branch.weight
     branch.left.sum_is_count(limit, n, key_of)
     branch.right.sum_is_count(limit, n, key_of)
     count_in_three(
@@ -131,13 +107,4 @@ proof fn count_in_three(
 
   claim numbers.count(whole)
     == numbers.count(left) + numbers.count(right) + if has_own { numbers.count(own) } else { 0 }
-}
-
-pub proof fn Tally.sum_is_total(self, limit: K) {
-  require @is_valid(),
-    every key: K {
-      if @weight_of(key) > 0 { key <= limit }
-    }
-
-  claim @sum_up_to(limit) == @total()
 }

@@ -32,11 +32,6 @@ proof fn Groups.led_by(self, keys: [K], leader: Size?, level: Level, group: [K])
     and @leader(group[0], level) == leader
     and @is_group_of(group, group[0], level)
 
-  prove every key: K {
-    group.count_of(key) == Int(@has(key) and @leader(key, level) == leader)
-  }
-
-  prove group.count_of(group[0]) > 0
   prove every i in 0..group.size {
     every j in 0..i { group[j] <= group[i] }
   }
@@ -51,22 +46,5 @@ proof fn Groups.counts_agree(self, key: K, node: Int) {
       @keys.position(other) == i
         and joined(@links, key, other, level) == @forest.are_together(node, i, level)
     }
-
-    count_by_position(
-      @keys.keys(),
-      other => joined(@links, key, other, level),
-      i => @forest.are_together(node, i, level),
-    )
-    unfold @joined_count(key, level)
-    unfold @forest.member_count(node, level)
   }
-}
-
-proof fn count_by_position<T: Exact>(
-  items: [T],
-  by_item: fn(T) -> Bool,
-  by_position: fn(Int) -> Bool,
-) {
-  require every i, item in items { by_item(item) == by_position(i) }
-  claim items.count(by_item) == range_list(0, items.size).count(by_position)
 }
