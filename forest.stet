@@ -7,6 +7,9 @@
 // Levels rise strictly along every path. So an edge always leads straight to the leader at its own
 // level, and everything below it is in that group by then. That keeps paths to about ln(n) edges,
 // and makes a group's size a sum over its leader's children.
+//
+// The functions are `internal` because a `proved require` on a `pub` one would make each program
+// that uses the package repeat all of its proofs.
 
 part proofs/forest, proofs/sizes
 
@@ -16,7 +19,7 @@ import ./tally { Tally, equal_keys }
 type Edge<Level: Owned> { parent: Size, level: Level }
 type Node<Level: Owned> { rank: u64, edge: Edge<Level>? }
 
-pub type Forest<Level: Ordered + Copy + Owned> {
+internal type Forest<Level: Ordered + Copy + Owned> {
   random_state: u64,
   nodes: List<Node<Level>>,
   // Each node's children, by their levels and then their numbers, with the sizes of their subtrees.
@@ -25,7 +28,7 @@ pub type Forest<Level: Ordered + Copy + Owned> {
   merges: Tally<Level>,
 }
 
-pub fn Forest.new(seed: u64) -> Forest<Level> {
+internal fn Forest.new(seed: u64) -> Forest<Level> {
   claim result.is_valid() and result.size() == 0
   claim every level: Level { result.merges_up_to(level) == 0 }
 
@@ -33,7 +36,7 @@ pub fn Forest.new(seed: u64) -> Forest<Level> {
 }
 
 // Adds a node that's alone at every level. Nodes are numbered from 0.
-pub fn Forest.add_node(edit self) {
+internal fn Forest.add_node(edit self) {
   proved require @is_valid()
   claim @is_valid() and @size() == (old self).size() + 1
   claim every node in 0..(old self).size() {
@@ -47,7 +50,7 @@ pub fn Forest.add_node(edit self) {
   @children.push(Tally())
 }
 
-pub fn Forest.leader(self, node: Size, level: Level) -> Size {
+internal fn Forest.leader(self, node: Size, level: Level) -> Size {
   proved require is_ranked(@nodes), node < @size()
   claim result == @leader_of(node, level)
 
@@ -64,7 +67,7 @@ pub fn Forest.leader(self, node: Size, level: Level) -> Size {
 }
 
 // Returns the lowest level at which two different nodes are together, if there is one.
-pub fn Forest.meeting_level(self, a: Size, b: Size) -> Level? {
+internal fn Forest.meeting_level(self, a: Size, b: Size) -> Level? {
   proved require @is_valid(), a < @size(), b < @size(), a != b
   claim if result is some(lowest) { lowest == lowest }
   claim every level: Level {
@@ -92,7 +95,7 @@ pub fn Forest.meeting_level(self, a: Size, b: Size) -> Level? {
 }
 
 // Returns the members of a node's group, in no particular order.
-pub fn Forest.group(self, node: Size, level: Level) -> List<Size> {
+internal fn Forest.group(self, node: Size, level: Level) -> List<Size> {
   proved require @is_valid(), node < @size(), level == level
   claim every member in result { member < @size() }
   claim every other: Size {
@@ -138,7 +141,7 @@ fn Forest.children_up_to(self, parent: Size, level: Level) -> List<Size> {
   children
 }
 
-pub fn Forest.group_size(self, node: Size, level: Level) -> Size {
+internal fn Forest.group_size(self, node: Size, level: Level) -> Size {
   proved require @is_valid(), node < @size(), level == level
   claim result == @member_count(node, level)
 
@@ -147,7 +150,7 @@ pub fn Forest.group_size(self, node: Size, level: Level) -> Size {
 }
 
 // Returns the lowest level at which a node's group has more than `size` members, if there is one.
-pub fn Forest.level_with_more_than(self, node: Size, size: Size) -> Level? {
+internal fn Forest.level_with_more_than(self, node: Size, size: Size) -> Level? {
   proved require @is_valid(), node < @size(), size > 0
   claim if result is some(lowest) { lowest == lowest }
   claim every level: Level {
@@ -177,14 +180,14 @@ pub fn Forest.level_with_more_than(self, node: Size, size: Size) -> Level? {
   }
 }
 
-pub fn Forest.group_count(self, level: Level) -> Size {
+internal fn Forest.group_count(self, level: Level) -> Size {
   claim if @is_valid() and level == level { result == @size() - @merges_up_to(level) }
 
   @nodes.size - @merges.total_up_to(level)
 }
 
 // Returns the lowest level that has at most `count` groups, if there is one.
-pub fn Forest.level_with_at_most(self, count: Size) -> Level? {
+internal fn Forest.level_with_at_most(self, count: Size) -> Level? {
   proved require @is_valid(), count < @size()
   claim if result is some(lowest) { lowest == lowest }
   claim every level: Level {
@@ -196,7 +199,7 @@ pub fn Forest.level_with_at_most(self, count: Size) -> Level? {
 
 // Makes two nodes' groups one, at the given level and at all those above it. Returns the higher
 // level at which they used to meet, if there was one.
-pub fn Forest.join(edit self, a: Size, b: Size, level: Level) -> Level? {
+internal fn Forest.join(edit self, a: Size, b: Size, level: Level) -> Level? {
   proved require @is_valid(), max(a, b) < @size(), level == level, not @are_together(a, b, level)
   claim @is_valid() and @size() == (old self).size()
   claim every x in 0..@size() {
@@ -346,19 +349,21 @@ fn Forest.outranks(self, a: Size, b: Size) -> Bool {
 // The claims above are written in these terms, and those in proofs/. Where one says that a level
 // equals itself, it means that the level isn't NaN.
 
-pub spec fn Forest.size(self) -> Int { @nodes.size }
+internal spec fn Forest.size(self) -> Int { @nodes.size }
 
-pub spec fn Forest.is_valid(self) -> Bool { @is_linked() and @is_sized() and @merges.is_valid() }
+internal spec fn Forest.is_valid(self) -> Bool {
+  @is_linked() and @is_sized() and @merges.is_valid()
+}
 
-pub spec fn Forest.merges_up_to(self, level: Level) -> Int { @merges.sum_up_to(level) }
+internal spec fn Forest.merges_up_to(self, level: Level) -> Int { @merges.sum_up_to(level) }
 
-pub spec fn Forest.leader_of(self, node: Int, level: Level) -> Int { top(@nodes, node, level) }
+internal spec fn Forest.leader_of(self, node: Int, level: Level) -> Int { top(@nodes, node, level) }
 
-pub spec fn Forest.are_together(self, a: Int, b: Int, level: Level) -> Bool {
+internal spec fn Forest.are_together(self, a: Int, b: Int, level: Level) -> Bool {
   @leader_of(a, level) == @leader_of(b, level)
 }
 
-pub spec fn Forest.member_count(self, node: Int, level: Level) -> Int {
+internal spec fn Forest.member_count(self, node: Int, level: Level) -> Int {
   opaque
 
   range_list(0, @size()).count(other => @are_together(node, other, level))

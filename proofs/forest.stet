@@ -69,7 +69,7 @@ spec fn lists_children<Level: Ordered + Copy + Owned>(
 spec fn Forest.is_linked(self) -> Bool { is_ranked(@nodes) and @lists_all_but(-1) }
 
 // Whether x and y would be together at `cut`, if there were also a link from a to b.
-pub spec fn linked<Level: Ordered + Owned>(
+internal spec fn linked<Level: Ordered + Owned>(
   nodes: [Node<Level>],
   a: Int,
   b: Int,
@@ -351,7 +351,7 @@ proof fn displace<Level: Ordered + Copy + Owned>(
   }
 }
 
-pub proof fn Forest.groups_nest(self, a: Int, b: Int) {
+internal proof fn Forest.groups_nest(self, a: Int, b: Int) {
   require is_ranked(@nodes), 0 <= a < @size(), 0 <= b < @size()
   claim every low: Level {
     every high: Level {

@@ -274,7 +274,7 @@ proof fn Forest.size_is_recorded(self, node: Int, level: Level) {
   }
 }
 
-pub proof fn Forest.groups_only_grow(self, a: Int, b: Int, low: Level, high: Level) {
+internal proof fn Forest.groups_only_grow(self, a: Int, b: Int, low: Level, high: Level) {
   require is_ranked(@nodes),
     0 <= a < @size(),
     0 <= b < @size(),
