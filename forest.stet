@@ -244,26 +244,30 @@ fn Forest.splice(edit self, a: Size, b: Size, level: Level) -> Level? {
 
   claim if result is some(met) { met == met }
 
-  proof @groups_nest(a, b)
+  proof zip_starts(@nodes, a, b, level)
   var lower = a, upper = b, pending = level
   while lower != upper {
     invariant @is_linked()
       and max(lower, upper) < @size() == (old self).size()
       and pending == pending
-    invariant group_alike(old @nodes, a, b, level, @nodes, lower, upper, pending)
-    invariant meet_alike(old @nodes, a, b, @nodes, lower, upper, pending)
+    invariant is_zipping(old @nodes, a, b, level, @nodes, lower, upper, pending)
     invariant @is_sized_off_paths(lower, upper)
     decreases headroom(@nodes, lower) + headroom(@nodes, upper)
 
+    proof zip_turns(old @nodes, a, b, level, @nodes, lower, upper, pending)
     if @outranks(lower, upper) { swap(edit lower, edit upper) }
     if @nodes[lower].edge is some(edge) and edge.level <= pending {
+      proof zip_climbs(old @nodes, a, b, level, @nodes, lower, upper, pending)
       parent = edge.parent
       @record_size(lower)
       lower = parent
       continue
     }
 
-    displaced = @demote(lower, upper, pending) else {
+    spec before = @nodes
+    old_edge = @demote(lower, upper, pending)
+    proof zip_displaces(old @nodes, a, b, level, before, @nodes, lower, upper, pending)
+    displaced = old_edge else {
       @record_sizes_from(upper)
       return none
     }

@@ -351,6 +351,102 @@ proof fn displace<Level: Ordered + Copy + Owned>(
   }
 }
 
+// What a splice keeps true on each pass. It's opaque, and has a lemma for each kind of step, so
+// that the proof stays short for levels such as dates, which are slower to compare.
+spec fn is_zipping<Level: Ordered + Owned>(
+  start: [Node<Level>],
+  a: Int,
+  b: Int,
+  level: Level,
+  nodes: [Node<Level>],
+  lower: Int,
+  upper: Int,
+  pending: Level,
+) -> Bool {
+  opaque
+
+  group_alike(start, a, b, level, nodes, lower, upper, pending)
+    and meet_alike(start, a, b, nodes, lower, upper, pending)
+}
+
+proof fn zip_starts<Level: Ordered + Owned>(nodes: [Node<Level>], a: Int, b: Int, level: Level) {
+  require is_ranked(nodes),
+    0 <= a < nodes.size,
+    0 <= b < nodes.size,
+    level == level,
+    top(nodes, a, level) != top(nodes, b, level)
+  claim is_zipping(nodes, a, b, level, nodes, a, b, level) by {
+    unfold is_zipping(nodes, a, b, level, nodes, a, b, level)
+  }
+
+  prove every cut: Level { level <= cut or top(nodes, a, cut) != top(nodes, b, cut) } by {
+    if cut <= level {
+      top_of_top(nodes, a, cut, level)
+      top_of_top(nodes, b, cut, level)
+    }
+  }
+}
+
+proof fn zip_turns<Level: Ordered + Owned>(
+  start: [Node<Level>],
+  a: Int,
+  b: Int,
+  level: Level,
+  nodes: [Node<Level>],
+  lower: Int,
+  upper: Int,
+  pending: Level,
+) {
+  require is_zipping(start, a, b, level, nodes, lower, upper, pending)
+  claim is_zipping(start, a, b, level, nodes, upper, lower, pending)
+}
+
+proof fn zip_climbs<Level: Ordered + Owned>(
+  start: [Node<Level>],
+  a: Int,
+  b: Int,
+  level: Level,
+  nodes: [Node<Level>],
+  lower: Int,
+  upper: Int,
+  pending: Level,
+) {
+  require is_ranked(nodes),
+    is_zipping(start, a, b, level, nodes, lower, upper, pending),
+    parent_at(nodes, lower, pending) >= 0
+
+  spec parent = parent_at(nodes, lower, pending)
+  claim is_zipping(start, a, b, level, nodes, parent, upper, pending)
+
+  prove every cut: Level {
+    if pending <= cut { top(nodes, lower, cut) == top(nodes, parent, cut) }
+  }
+}
+
+proof fn zip_displaces<Level: Ordered + Owned>(
+  start: [Node<Level>],
+  a: Int,
+  b: Int,
+  level: Level,
+  nodes: [Node<Level>],
+  after: [Node<Level>],
+  lower: Int,
+  upper: Int,
+  pending: Level,
+) {
+  require is_zipping(start, a, b, level, nodes, lower, upper, pending),
+    is_displaced(nodes, after, lower, upper, pending)
+  require nodes.size == start.size, 0 <= lower < nodes.size
+  claim if nodes[lower].edge is some(edge) and pending < edge.level {
+    is_zipping(start, a, b, level, after, edge.parent, upper, edge.level)
+  }
+
+  claim if nodes[lower].edge is none {
+    group_alike(start, a, b, level, after, a, a, level)
+      and every cut: Level { top(start, a, cut) != top(start, b, cut) }
+  }
+}
+
 internal proof fn Forest.groups_nest(self, a: Int, b: Int) {
   require is_ranked(@nodes), 0 <= a < @size(), 0 <= b < @size()
   claim every low: Level {
