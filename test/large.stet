@@ -53,6 +53,7 @@ fn check(shape: Shape, groups: Groups<Int, Int>, links: [Link]) {
     count: keys,
   }
 
+  growth = groups.growth(0) else panic("key 0 was added")
   var done = 0, last_merge = 0
   for step in 0..10 {
     level = sorted[(sorted.size - 1) * step / 9].level
@@ -74,6 +75,12 @@ fn check(shape: Shape, groups: Groups<Int, Int>, links: [Link]) {
           or not groups.are_together(key, root, level) {
         fail WrongAnswer { shape, level }
       }
+    }
+
+    grown = growth.last_where(each => each.level <= level)?.size else 1
+    if grown != plain.sizes[plain.root(0)] { fail WrongAnswer { shape, level } }
+    if step == 3 and groups.all_groups(level).size != plain.count {
+      fail WrongAnswer { shape, level }
     }
   }
 }
