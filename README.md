@@ -40,9 +40,24 @@ A key that was never added is in no group, so `group`, `group_size` and `growth`
 ## Speed
 The groups are kept as a forest with one node for each key, in which a lower link is spliced by zipping two paths together. Links aren't stored, so memory depends only on the number of keys.
 
-With a million keys, a link takes 1 to 6 microseconds on average, and `meeting`, `group_size` and `cutoff` take under 2. One link may take much longer, if it moves a large group. A call that returns a list also takes time to fill and sort it. To measure these, build test/large.stet and run it with a number of keys.
+With a million keys, a link takes up to about 6 microseconds on average, and `meeting`, `group_size` and `cutoff` up to about 2. One link may take much longer, if it moves a large group. A call that returns a list also takes time to fill and sort it. To measure these, build test/large.stet and run it with a number of keys.
 
 The forest stays shallow because its nodes are ranked at random. If your links come from someone who might want to slow you down, give `Groups.new` a secret seed. It changes no answer.
 
-## What's tested
-Every call is compared with a model that keeps all the links and starts over for each question, on generated links with ties, repeats and cycles, in shuffled orders. Inputs of 100,000 keys are compared with an ordinary union-find.
+## What's proved
+For any links, in any order:
+- Two keys are together at a level exactly when joining all the links at or below it puts them together. `meeting` gives the lowest such level.
+- `group` lists exactly those keys, once each and sorted. `all_groups` lists each such group once. `group_size` is their number, and `growth` has every level at which that changes.
+- `group_count` is the number of keys, less one for each link that makes two groups one. `cutoff` gives the lowest level for a count, and says that a count is skipped or out of reach only when it is.
+- Keys that are together at one level are together at every higher one.
+- The same keys and links give the same answers from `are_together` and `meeting`, whatever their order and the seed.
+- A link that's called redundant changes nothing, and any other changes an answer. A link is refused only for NaN, and then changes nothing.
+
+The proofs are checked for Text keys with F64 levels and, apart from the two about higher levels and arrival order, for Ints. They cover the calls that return.
+
+## What's only tested
+- That every call returns, without a panic. Indexes and sums are checked at run time where they aren't proved.
+- That arrival order doesn't change the other calls' answers, that `all_groups` puts its groups in order, and that it lists `group_count` of them.
+- That the trees stay shallow, which is what makes the calls fast.
+
+Every call is also compared with a model that keeps all the links and starts over for each question, on generated links with ties, repeats and cycles. Inputs of 100,000 keys are compared with an ordinary union-find.
