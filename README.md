@@ -53,7 +53,7 @@ For any links, in any order:
 - The same keys and links give the same answers from `are_together` and `meeting`, whatever their order and the seed.
 - A link that's called redundant changes nothing, and any other changes an answer. A link is refused only for NaN, and then changes nothing.
 
-The proofs are checked for Text keys with F64 levels and, apart from the two about higher levels and arrival order, for Ints. They cover the calls that return.
+The proofs are checked for Text keys with F64 levels and, apart from the two about higher levels and arrival order, for dates and Ints. They cover the calls that return.
 
 ## What's only tested
 - That every call returns, without a panic. Indexes and sums are checked at run time where they aren't proved.

@@ -1,5 +1,6 @@
 // Laws that compare several calls. This file is only here for its proofs, which are checked for
 // text keys with float levels.
+import time
 import ./joining
 import ./thresholds { Groups }
 
@@ -29,10 +30,24 @@ pub proof fn arrival_order_is_ignored(one: Places, other: Places, a: Text, b: Te
   }
 }
 
-// A generic function is proved only for the types that something calls it with. This has each one
-// proved for text keys and float levels, as it is for Ints.
-pub fn call_everything(seed: u64, a: Text, b: Text, level: F64, count: Int) {
-  var groups = Places.new(seed)
+// A generic function is proved only for the types that something calls it with. These have each one
+// proved for floats and dates, as it is for Ints.
+pub fn use_floats(seed: u64, a: Text, b: Text, level: F64, count: Int) {
+  call_everything(seed, a, b, level, count)
+}
+
+pub fn use_dates(seed: u64, a: Text, b: Text, level: time.Date, count: Int) {
+  call_everything(seed, a, b, level, count)
+}
+
+fn call_everything<Level: Ordered + Copy + Owned>(
+  seed: u64,
+  a: Text,
+  b: Text,
+  level: Level,
+  count: Int,
+) {
+  var groups = Groups<Text, Level>.new(seed)
   groups.add(a)
   _ = groups.link(a, b, level)
   _ = (groups.are_together(a, b, level), groups.meeting(a, b))
