@@ -247,6 +247,7 @@ fn Forest.splice(edit self, a: Size, b: Size, level: Level) -> Level? {
   proof zip_starts(@nodes, a, b, level)
   var lower = a, upper = b, pending = level
   while lower != upper {
+    // The lists of children match the edges throughout, and only their sizes lag behind.
     invariant @is_linked()
       and max(lower, upper) < @size() == (old self).size()
       and pending == pending

@@ -484,7 +484,6 @@ proof fn listed_once<Level: Ordered + Copy + Owned>(
 
   spec sought: (Level, Size) = (nodes.get(child)?.edge?.level else level, child)
 
-  prove children.count_of(child) == found.count(each => each.1 == child)
   count_same(found, each => each.1 == child, each => each == sought)
 }
 

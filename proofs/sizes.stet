@@ -310,7 +310,6 @@ proof fn Forest.outgrows(self, at: Int, size: Int, reached: (Level, Size)?) {
     if level != level {
       @alone_at_nan(at, level)
     } else if @nodes[at].edge is some(edge) and edge.level <= level {
-      @size_is_recorded(edge.parent, level)
       if reached is some(key) {
         prove has_edge(@nodes, key.1, at, key.0) and key.0 < edge.level
         @size_is_recorded(at, key.0)

@@ -31,10 +31,6 @@ proof fn Groups.led_by(self, keys: [K], leader: Size?, level: Level, group: [K])
   claim @has(group[0])
     and @leader(group[0], level) == leader
     and @is_group_of(group, group[0], level)
-
-  prove every i in 0..group.size {
-    every j in 0..i { group[j] <= group[i] }
-  }
 }
 
 proof fn Groups.counts_agree(self, key: K, node: Int) {
