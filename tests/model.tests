@@ -1,18 +1,22 @@
 // The spec, done the slow and obvious way: keep every link, and start over for each question. It
 // shares no code with the package.
 
-pub data Link { a: Int, b: Int, level: Int }
-pub data Model { keys: Set<Int> = Set(), links: List<Link> = [] }
+pub data Link<K: Owned, Level: Owned> { a: K, b: K, level: Level }
 
-pub fn Model.add_link(edit self, link: Link) {
+pub data Model<K: Key + Ordered + Copy + Owned, Level: Ordered + Copy + Owned> {
+  keys: Set<K> = Set(),
+  links: List<Link<K, Level>> = [],
+}
+
+pub fn Model.add_link(edit self, link: Link<K, Level>) {
   @keys.add(link.a)
   @keys.add(link.b)
   @links.push(link)
 }
 
 // The groups that come from joining all the links at or below a level, in sorted order.
-pub fn Model.groups(self, level: Int) -> List<List<Int>> {
-  var groups: List<List<Int>> = @keys.map(key => [key])
+pub fn Model.groups(self, level: Level) -> List<List<K>> {
+  var groups: List<List<K>> = @keys.map(key => [key])
   for link in @links {
     if link.level > level { continue }
     merged = groups.filter(group => group.has(link.a) or group.has(link.b)).flat_map(group => group)
@@ -24,14 +28,17 @@ pub fn Model.groups(self, level: Int) -> List<List<Int>> {
 }
 
 // The levels at which something may change, in ascending order.
-pub fn Model.levels(self) -> List<Int> { Set.of(@links.map(link => link.level)).keys().sorted() }
-
-// The groups at each level that's worth asking about, from one that's below every link.
-pub fn Model.layers(self) -> List<(Int, List<List<Int>>)> {
-  levels = @levels()
-  ([(levels.first() else 0) - 1] + levels).map(level => (level, @groups(level)))
+pub fn Model.levels(self) -> List<Level> {
+  var levels = @links.map(link => link.level).sorted()
+  levels.dedup()
+  levels
 }
 
-pub fn share_a_group(groups: [List<Int>], a: Int, b: Int) -> Bool {
+// The groups at each of the links' levels and at some others, from the lowest.
+pub fn Model.layers(self, others: [Level]) -> List<(Level, List<List<K>>)> {
+  (@levels() + others).sorted().map(level => (level, @groups(level)))
+}
+
+pub fn share_a_group<K: Equal + Owned>(groups: [List<K>], a: K, b: K) -> Bool {
   groups.any(group => group.has(a) and group.has(b))
 }
