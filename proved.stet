@@ -31,12 +31,17 @@ pub proof fn arrival_order_is_ignored(one: Places, other: Places, a: Text, b: Te
 }
 
 // A generic function is proved only for the types that something calls it with. These have each one
-// proved for floats and dates, as it is for Ints.
+// proved for floats, dates and pairs, as it is for Ints.
 pub fn use_floats(seed: u64, a: Text, b: Text, level: F64, count: Int) {
   call_everything(seed, a, b, level, count)
 }
 
 pub fn use_dates(seed: u64, a: Text, b: Text, level: time.Date, count: Int) {
+  call_everything(seed, a, b, level, count)
+}
+
+// A pair that holds a NaN isn't equal to itself, but unlike a NaN, it's still above some levels.
+pub fn use_pairs(seed: u64, a: Text, b: Text, level: (Int, F64), count: Int) {
   call_everything(seed, a, b, level, count)
 }
 

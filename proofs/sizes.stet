@@ -191,7 +191,7 @@ spec fn passing_count<Level: Ordered + Owned>(
 
 // Each child's recorded size counts the climbs that come in by it.
 proof fn Forest.children_count_climbs(self, node: Int, level: Level) {
-  require @is_linked(), @is_sized(), 0 <= node < @size(), level == level
+  require @is_linked(), @is_sized(), 0 <= node < @size()
   decreases (1 << 130) - headroom(@nodes, node)
   claim 1 + @children[node].sum_up_to((level, @nodes.size)) == passing_count(@nodes, node, level)
 
@@ -259,7 +259,7 @@ proof fn Forest.child_size(self, node: Int, key: (Level, Size), level: Level) {
 }
 
 proof fn Forest.size_is_recorded(self, node: Int, level: Level) {
-  require @is_linked(), @is_sized(), 0 <= node < @size(), level == level
+  require @is_linked(), @is_sized(), 0 <= node < @size()
 
   spec leader = top(@nodes, node, level)
   claim @member_count(node, level) == 1 + @children[leader].sum_up_to((level, @nodes.size))
@@ -307,26 +307,14 @@ proof fn Forest.outgrows(self, at: Int, size: Int, reached: (Level, Size)?) {
           and @member_count(edge.parent, level) > size
       }
   } by {
-    if level != level {
-      @alone_at_nan(at, level)
-    } else if @nodes[at].edge is some(edge) and edge.level <= level {
+    if @nodes[at].edge is some(edge) and edge.level <= level {
       if reached is some(key) {
         prove has_edge(@nodes, key.1, at, key.0) and key.0 < edge.level
         @size_is_recorded(at, key.0)
         @groups_only_grow(at, at, key.0, level)
       }
+    } else {
+      @size_is_recorded(at, level)
     }
   }
-}
-
-proof fn Forest.alone_at_nan(self, node: Int, level: Level) {
-  require 0 <= node < @size(), every other: Level { not other <= level }
-  claim @member_count(node, level) == 1
-
-  count_differs_at(
-    range_list(0, @size()),
-    node,
-    other => @are_together(node, other, level),
-    _ => false,
-  )
 }
