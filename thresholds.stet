@@ -187,18 +187,14 @@ pub fn Groups.all_groups(self, level: Level) -> List<List<K>> fails UnorderedLev
 
   claim if succeeds {
     every i in 0..result.size {
-      every j in 0..i { result[i] != result[j] }
+      every j in 0..i { result[j][0] < result[i][0] }
     }
   }
 
   check_level(level)
   keys = @keys.keys().sorted()
   proof keys_once(@keys, keys)
-  by_leader = keys.group_by(key => @leader(key, level))
-  prove every leader, group in by_leader {
-    group.size > 0 and group == keys.filter(key => @leader(key, level) == leader)
-  }
-
+  by_leader = group_in_order(keys, key => @leader(key, level))
   prove every leader, group in by_leader {
     @has(group[0]) and @leader(group[0], level) == leader and @is_group_of(group, group[0], level)
   } by {
@@ -296,6 +292,24 @@ fn Groups.node_or_add(edit self, key: K) -> Size {
   node = @keys.position_or_insert(key, ())
   if node == known { @forest.add_node() }
   node
+}
+
+// This is `group_by`, which doesn't claim the order of its groups.
+fn group_in_order<K: Key + Ordered + Copy + Owned>(
+  keys: [K],
+  leader_of: pure fn(K) -> Size?,
+) -> Map<Size?, List<K>> {
+  proved require is_ascending(keys)
+  claim is_grouped(result, keys, leader_of)
+
+  var groups = Map<Size?, List<K>>()
+  for at, key in keys {
+    invariant is_grouped(groups, keys[..at], leader_of)
+
+    groups.get_or_insert(leader_of(key), []).push(key)
+  }
+
+  groups
 }
 
 fn check_level<Level: Ordered>(level: Level) fails UnorderedLevel {

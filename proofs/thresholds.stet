@@ -44,3 +44,23 @@ proof fn Groups.counts_agree(self, key: K, node: Int) {
     }
   }
 }
+
+spec fn is_ascending<K: Ordered + Owned>(keys: [K]) -> Bool {
+  every i in 0..keys.size {
+    every j in 0..i { keys[j] < keys[i] }
+  }
+}
+
+spec fn is_grouped<K: Key + Ordered + Copy + Owned>(
+  groups: Map<Size?, List<K>>,
+  keys: [K],
+  leader_of: fn(K) -> Size?,
+) -> Bool {
+  (every key in keys { groups.has(leader_of(key)) })
+    and (every leader, group in groups {
+      group.size > 0 and group == keys.filter(key => leader_of(key) == leader)
+    })
+    and every i in 0..groups.size {
+      every j in 0..i { groups.value_at(j)[0] < groups.value_at(i)[0] }
+    }
+}
