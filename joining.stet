@@ -31,6 +31,25 @@ pub spec fn merge_count<K: Key + Owned, Level: Ordered + Owned>(
   merge_count(earlier, cut) + Int(link.level <= cut and not joined(earlier, link.a, link.b, cut))
 }
 
+// The lowest key in a key's group, which stands for that group.
+pub spec fn lowest_joined<K: Key + Ordered + Copy + Owned, Level: Ordered + Owned>(
+  links: [Link<K, Level>],
+  x: K,
+  cut: Level,
+) -> K {
+  if links.size == 0 { return x }
+  link = links[links.size - 1]
+  earlier = links[..links.size - 1]
+  own = lowest_joined(earlier, x, cut)
+  a = lowest_joined(earlier, link.a, cut)
+  b = lowest_joined(earlier, link.b, cut)
+  if link.level <= cut and (own == a or own == b) {
+    if a < b { a } else { b }
+  } else {
+    own
+  }
+}
+
 // A group holds together: it's the same whichever member you start from.
 pub proof fn joined_is_an_equivalence<K: Key + Owned, Level: Ordered + Owned>(
   links: [Link<K, Level>],
@@ -153,6 +172,73 @@ pub proof fn higher_levels_join_more<K: Key + Owned, Level: Ordered + Owned>(
       }
     } by {
       higher_levels_join_more(earlier, p, q, low, high)
+    }
+  }
+}
+
+pub proof fn lowest_stands_for_its_group<K: Key + Ordered + Copy + Owned, Level: Ordered + Owned>(
+  links: [Link<K, Level>],
+  x: K,
+  y: K,
+  cut: Level,
+) {
+  decreases links.size
+
+  spec lowest = lowest_joined(links, x, cut)
+  claim joined(links, x, y, cut) == (lowest == lowest_joined(links, y, cut))
+  claim lowest <= x and lowest_joined(links, lowest, cut) == lowest
+
+  if links.size > 0 {
+    link = links[links.size - 1]
+    earlier = links[..links.size - 1]
+    lowest_stands_for_its_group(earlier, x, y, cut)
+    lowest_stands_for_its_group(earlier, x, link.a, cut)
+    lowest_stands_for_its_group(earlier, x, link.b, cut)
+    lowest_stands_for_its_group(earlier, y, link.a, cut)
+    lowest_stands_for_its_group(earlier, y, link.b, cut)
+    lowest_stands_for_its_group(earlier, link.a, link.b, cut)
+    lowest_stands_for_its_group(earlier, link.b, link.a, cut)
+  }
+}
+
+// Each link that makes two groups one leaves one key fewer that's the lowest in its group.
+pub proof fn merges_leave_the_groups<K: Key + Ordered + Copy + Owned, Level: Ordered + Owned>(
+  links: [Link<K, Level>],
+  keys: [K],
+  cut: Level,
+) {
+  require keys.all_distinct(key => key)
+  require every link in links { keys.has(link.a) and keys.has(link.b) }
+  decreases links.size
+  claim keys.count(key => lowest_joined(links, key, cut) == key)
+    == keys.size - merge_count(links, cut)
+  claim every key in keys { keys.has(lowest_joined(links, key, cut)) }
+
+  if links.size > 0 {
+    link = links[links.size - 1]
+    earlier = links[..links.size - 1]
+    merges_leave_the_groups(earlier, keys, cut)
+    lowest_stands_for_its_group(earlier, link.a, link.b, cut)
+    lowest_stands_for_its_group(earlier, link.b, link.a, cut)
+    a = lowest_joined(earlier, link.a, cut)
+    b = lowest_joined(earlier, link.b, cut)
+    higher = if a < b { b } else { a }
+    prove keys.has(a) and keys.has(b)
+    if link.level <= cut and a != b {
+      if keys.find_where(key => key == higher) is some(at) {
+        count_differs_at(
+          keys,
+          at,
+          key => lowest_joined(links, key, cut) == key,
+          key => lowest_joined(earlier, key, cut) == key,
+        )
+      }
+    } else {
+      count_same(
+        keys,
+        key => lowest_joined(links, key, cut) == key,
+        key => lowest_joined(earlier, key, cut) == key,
+      )
     }
   }
 }

@@ -8,7 +8,7 @@ pub module
 part proofs/thresholds
 
 import ./forest { Forest }
-import ./joining { joined, merge_count }
+import ./joining { joined, lowest_joined, merge_count }
 
 pub type Link<K, Level> = joining.Link<K, Level>
 
@@ -21,6 +21,7 @@ pub type Groups<K: Key + Ordered + Copy + Owned, Level: Ordered + Copy + Owned> 
   pub readonly links: ProofOnly<List<Link<K, Level>>>,
 }
   claim @forest.is_valid() and @forest.size() == @keys.size
+  claim every link in @links { @keys.has(link.a) and @keys.has(link.b) }
   // The groups at any level equal those from joining all links at or below it.
   claim every a: K {
     every b: K {
@@ -155,7 +156,9 @@ pub fn Groups.meeting(self, a: K, b: K) -> Meeting<Level> {
 pub fn Groups.group(self, key: K, level: Level) -> List<K>? fails UnorderedLevel {
   claim fails == (level != level)
   claim if succeeds { (result is not none) == @has(key) }
-  claim if succeeds and result is some(keys) { @is_group_of(keys, key, level) }
+  claim if succeeds and result is some(keys) {
+    @is_group_of(keys, key, level) and keys.size == @joined_count(key, level)
+  }
 
   check_level(level)
   members = @forest.group(try @keys.position(key), level)
@@ -167,6 +170,7 @@ pub fn Groups.group(self, key: K, level: Level) -> List<K>? fails UnorderedLevel
   }
 
   keys.sort()
+  proof @listed_keys_are_counted(keys, key, level)
   keys
 }
 
@@ -174,21 +178,7 @@ pub fn Groups.group(self, key: K, level: Level) -> List<K>? fails UnorderedLevel
 pub fn Groups.all_groups(self, level: Level) -> List<List<K>> fails UnorderedLevel {
   claim fails == (level != level)
   claim if succeeds {
-    every group in result {
-      group.size > 0 and @has(group[0]) and @is_group_of(group, group[0], level)
-    }
-  }
-
-  claim if succeeds {
-    every key, _ in @keys {
-      any group in result { group.has(key) }
-    }
-  }
-
-  claim if succeeds {
-    every i in 0..result.size {
-      every j in 0..i { result[j][0] < result[i][0] }
-    }
+    @are_all_groups(result, level) and result.size == @groups_left(level)
   }
 
   check_level(level)
@@ -205,7 +195,9 @@ pub fn Groups.all_groups(self, level: Level) -> List<List<K>> fails UnorderedLev
     by_leader.get(@leader(key, level)) is some(group) and group.has(key)
   }
 
-  by_leader.values()
+  groups = by_leader.values()
+  proof @listed_groups_are_counted(groups, level)
+  groups
 }
 
 // Returns the number of keys in a key's group, counting itself, or none for an unknown key.
@@ -340,6 +332,19 @@ pub spec fn Groups.is_group_of(self, keys: [K], key: K, level: Level) -> Bool {
   (every other: K {
     keys.count_of(other) == Int(joined(@links, key, other, level))
   }) and every i in 1..keys.size { keys[i - 1] <= keys[i] }
+}
+
+// The list has every group just once, in the order of their first keys.
+pub spec fn Groups.are_all_groups(self, groups: [List<K>], level: Level) -> Bool {
+  (every group in groups {
+    group.size > 0 and @has(group[0]) and @is_group_of(group, group[0], level)
+  })
+    and (every key, _ in @keys {
+      any group in groups { group.has(key) }
+    })
+    and every i in 0..groups.size {
+      every j in 0..i { groups[j][0] < groups[i][0] }
+    }
 }
 
 // The number of keys that are joined to a key, counting itself.

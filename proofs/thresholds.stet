@@ -64,3 +64,46 @@ spec fn is_grouped<K: Key + Ordered + Copy + Owned>(
       every j in 0..i { groups.value_at(j)[0] < groups.value_at(i)[0] }
     }
 }
+
+// A group begins with its lowest key.
+proof fn Groups.first_is_lowest(self, group: [K], key: K, level: Level) {
+  require group.size > 0, @is_group_of(group, group[0], level), group.has(key)
+  claim lowest_joined(@links, key, level) == group[0]
+
+  lowest = lowest_joined(@links, group[0], level)
+  joining.lowest_stands_for_its_group(@links, group[0], key, level)
+  joining.lowest_stands_for_its_group(@links, group[0], lowest, level)
+  prove group.count_of(key) > 0
+  prove group.count_of(lowest) > 0
+  prove every i in 0..group.size { group[0] <= group[i] }
+}
+
+proof fn Groups.listed_groups_are_counted(self, groups: [List<K>], level: Level) {
+  require @are_all_groups(groups, level)
+  claim groups.size == @groups_left(level)
+
+  keys = @keys.keys()
+  firsts = groups.map(group => group[0])
+  lowest = keys.filter(key => lowest_joined(@links, key, level) == key)
+  joining.merges_leave_the_groups(@links, keys, level)
+  prove every group in groups {
+    every key in group { lowest_joined(@links, key, level) == group[0] }
+  } by {
+    @first_is_lowest(group, key, level)
+  }
+
+  prove every key in firsts { lowest.has(key) }
+  prove every key in lowest { firsts.has(key) }
+  pigeonhole(firsts, key => key, lowest)
+  pigeonhole(lowest, key => key, firsts)
+}
+
+proof fn Groups.listed_keys_are_counted(self, group: [K], key: K, level: Level) {
+  require @has(key), @is_group_of(group, key, level)
+  claim group.size == @joined_count(key, level)
+
+  members = @keys.keys().filter(other => joined(@links, key, other, level))
+  prove every other: K { @keys.keys().count_of(other) == Int(@has(other)) }
+  prove every other: K { members.count_of(other) == group.count_of(other) }
+  permutation_size(group, members)
+}
