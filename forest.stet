@@ -107,7 +107,9 @@ internal fn Forest.group(self, node: Size, level: Level) -> List<Size> {
   var members: List<Size> = [leader], done: Size = 0
   while done < members.size {
     invariant done <= members.size and is_expanded(@nodes, leader, level, members[..done], members)
+    decreases max(@size() - done, 0)
 
+    proof few_members(@nodes, leader, level, members[..done], members)
     spec before = members
     members.append(@children_up_to(members[done], level))
     proof expand_one(@nodes, leader, level, before, done, members)
@@ -295,9 +297,11 @@ fn Forest.demote(edit self, lower: Size, upper: Size, level: Level) -> Edge<Leve
     // Moving a child changes no grouping, given the link that's about to be made.
     invariant @is_linked() and is_handed_over(old @nodes, @nodes, lower, upper, level)
     invariant @is_sized_off_paths(lower, upper)
+    decreases child_count(@nodes, lower)
 
     spec before = self
     _ = @reattach(child, upper, child_level)
+    proof one_child_fewer(before.nodes, @nodes, lower, child)
     proof hand_over(old @nodes, before.nodes, @nodes, lower, upper, level, child, child_level)
     proof stays_sized(before, self, child, upper, child_level, lower)
   }
@@ -370,6 +374,8 @@ internal spec fn Forest.are_together(self, a: Int, b: Int, level: Level) -> Bool
 
 internal spec fn Forest.member_count(self, node: Int, level: Level) -> Int {
   opaque
+
+  claim result <= @size()
 
   range_list(0, @size()).count(other => @are_together(node, other, level))
 }

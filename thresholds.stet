@@ -64,6 +64,7 @@ UnorderedLevel is Shown {
 // The seed affects only speed. If the links come from someone who might want to slow you down, pass
 // one that they can't guess.
 pub fn Groups.new(seed: u64 = 0) -> Groups<K, Level> {
+  claim terminates
   claim result.key_count() == 0 and result.links.size == 0
 
   Groups { keys: Map(), forest: Forest.new(seed), links: proof_only([]) }
@@ -75,6 +76,7 @@ pub fn Groups.has(self, key: K) -> Bool { @keys.has(key) }
 
 // Adds a key that's alone until it's linked. If the key is already there, this does nothing.
 pub fn Groups.add(edit self, key: K) {
+  claim terminates
   claim every other: K { @has(other) == (other == key or (old self).has(other)) }
   claim identical(@links, old @links)
 
@@ -83,6 +85,7 @@ pub fn Groups.add(edit self, key: K) {
 
 // Puts two keys together from the given level up, and adds either one that's new.
 pub fn Groups.link(edit self, a: K, b: K, level: Level) -> Outcome<Level> fails UnorderedLevel {
+  claim terminates
   claim fails == (level != level)
   claim if fails { identical(self, old self) }
   claim if succeeds { identical(@links, old @links + [Link { a, b, level }]) }
@@ -125,6 +128,7 @@ pub fn Groups.link(edit self, a: K, b: K, level: Level) -> Outcome<Level> fails 
 }
 
 pub fn Groups.are_together(self, a: K, b: K, level: Level) -> Bool fails UnorderedLevel {
+  claim terminates
   claim fails == (level != level)
   claim if succeeds {
     result == (@has(a) and @has(b) and joined(@links, a, b, level))
@@ -138,6 +142,7 @@ pub fn Groups.are_together(self, a: K, b: K, level: Level) -> Bool fails Unorder
 
 // Returns the lowest level at which two keys are together.
 pub fn Groups.meeting(self, a: K, b: K) -> Meeting<Level> {
+  claim terminates
   claim match result {
     :at(lowest) => a != b
       and lowest == lowest
@@ -154,6 +159,7 @@ pub fn Groups.meeting(self, a: K, b: K) -> Meeting<Level> {
 
 // Returns the keys in a key's group, in ascending order, or none for an unknown key.
 pub fn Groups.group(self, key: K, level: Level) -> List<K>? fails UnorderedLevel {
+  claim terminates
   claim fails == (level != level)
   claim if succeeds { (result is not none) == @has(key) }
   claim if succeeds and result is some(keys) {
@@ -176,6 +182,7 @@ pub fn Groups.group(self, key: K, level: Level) -> List<K>? fails UnorderedLevel
 
 // Returns all the groups at a level. Each is in ascending order, and so are their first keys.
 pub fn Groups.all_groups(self, level: Level) -> List<List<K>> fails UnorderedLevel {
+  claim terminates
   claim fails == (level != level)
   claim if succeeds {
     @are_all_groups(result, level) and result.size == @groups_left(level)
@@ -202,6 +209,7 @@ pub fn Groups.all_groups(self, level: Level) -> List<List<K>> fails UnorderedLev
 
 // Returns the number of keys in a key's group, counting itself, or none for an unknown key.
 pub fn Groups.group_size(self, key: K, level: Level) -> Size? fails UnorderedLevel {
+  claim terminates
   claim fails == (level != level)
   claim if succeeds { (result is not none) == @has(key) }
   claim if succeeds and result is some(size) { size == @joined_count(key, level) }
@@ -215,6 +223,7 @@ pub fn Groups.group_size(self, key: K, level: Level) -> Size? fails UnorderedLev
 // Returns each level at which a key's group grows, from the lowest, with its size there. Below them
 // all, the key is alone. Returns none for an unknown key.
 pub fn Groups.growth(self, key: K) -> List<Growth<Level>>? {
+  claim terminates
   claim (result is not none) == @has(key)
   claim if result is some(steps) {
     @is_growth_so_far(key, steps)
@@ -226,6 +235,7 @@ pub fn Groups.growth(self, key: K) -> List<Growth<Level>>? {
   var steps = List<Growth<Level>>(), size: Size = 1
   while @forest.level_with_more_than(node, size) is some(level) {
     invariant @is_growth_so_far(key, steps) and size == size_after(steps) > 0
+    decreases @keys.size - size
 
     size = @forest.group_size(node, level)
     steps.push(Growth { level, size })
@@ -235,6 +245,7 @@ pub fn Groups.growth(self, key: K) -> List<Growth<Level>>? {
 }
 
 pub fn Groups.group_count(self, level: Level) -> Size fails UnorderedLevel {
+  claim terminates
   claim fails == (level != level)
   claim if succeeds { result == @groups_left(level) }
 
@@ -244,6 +255,7 @@ pub fn Groups.group_count(self, level: Level) -> Size fails UnorderedLevel {
 
 // Returns the lowest level at which there are `count` groups.
 pub fn Groups.cutoff(self, count: Int) -> Cutoff<Level> {
+  claim terminates
   claim (result is :below_every_link) == (count == @key_count())
   claim match result {
     :at(lowest) => @groups_left(lowest) == count and @first_falls_to(count, lowest)

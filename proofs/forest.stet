@@ -270,6 +270,32 @@ spec fn is_displaced<Level: Ordered + Owned>(
   }
 }
 
+spec fn child_count<Level: Owned>(nodes: [Node<Level>], parent: Int) -> Int {
+  opaque
+
+  claim result >= 0
+
+  range_list(0, nodes.size).count(node => nodes.get(node)?.edge?.parent == parent)
+}
+
+proof fn one_child_fewer<Level: Owned>(
+  before: [Node<Level>],
+  after: [Node<Level>],
+  parent: Int,
+  child: Int,
+) {
+  require differ_only_at(before, after, child)
+  require before[child].edge?.parent == parent, after[child].edge?.parent != parent
+  claim child_count(after, parent) < child_count(before, parent)
+
+  count_differs_at(
+    range_list(0, before.size),
+    child,
+    node => before.get(node)?.edge?.parent == parent,
+    node => after.get(node)?.edge?.parent == parent,
+  )
+}
+
 proof fn hand_over<Level: Ordered + Copy + Owned>(
   start: [Node<Level>],
   before: [Node<Level>],
@@ -502,6 +528,28 @@ spec fn is_expanded<Level: Ordered + Owned>(
           and done.count_of(Size(parent_at(nodes, node, level))) > 0)
     )
   }
+}
+
+// No node is listed twice, so the search for members ends.
+proof fn few_members<Level: Ordered + Owned>(
+  nodes: [Node<Level>],
+  leader: Int,
+  level: Level,
+  done: [Size],
+  members: [Size],
+) {
+  require 0 <= leader < nodes.size, is_expanded(nodes, leader, level, done, members)
+  claim members.size <= nodes.size
+
+  prove every member in members { members.count_of(member) == 1 and member < nodes.size }
+
+  once_is_distinct(members)
+  pigeonhole_in_range(members, member => member, 0, nodes.size)
+}
+
+proof fn once_is_distinct(members: [Size]) {
+  require every member: Size { members.count_of(member) <= 1 }
+  claim members.all_distinct(member => member)
 }
 
 proof fn expand_one<Level: Ordered + Owned>(
