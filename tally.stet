@@ -97,6 +97,8 @@ pub fn Tally.put(edit self, key: K, weight: Size) {
     @is_valid() and @is_changed(old self, key, weight - (old self).weight_of(key))
   }
 
+  claim if (old self).is_valid() and key == key { -1 <= @height() - (old self).height() <= 1 }
+
   edit branch = @root else {
     if weight > 0 {
       @root =
@@ -126,6 +128,7 @@ pub fn Tally.put(edit self, key: K, weight: Size) {
 fn Tally.pop_last(edit self) -> (K, Size)? {
   claim (result is none) == (old @root is none)
   claim if result is none { @root is none }
+  claim if (old self).is_valid() { -1 <= @height() - (old self).height() <= 0 }
   claim if (old self).is_valid() and result is some((key, weight)) {
     @is_valid() and weight > 0 and @is_changed(old self, key, -weight) and every other: K {
       if @weight_of(other) > 0 { other < key }
@@ -153,7 +156,13 @@ fn Tally.tilt(self) -> Int {
 
 // Mends the root after a change to its weight, or to one key below it.
 fn Tally.rebalance(edit self) {
-  claim if (old self).is_valid_below() { @is_valid() and @is_same(old self) }
+  claim if (old self).is_valid_below() { @is_summed() and @is_same(old self) }
+  claim if (old self).is_valid_below() and (old self).is_nearly_balanced() {
+    @is_balanced()
+      and (old self).true_height() - Int((old self).tilt().abs() == 2)
+        <= @height()
+        <= (old self).true_height()
+  }
 
   tilt = @tilt()
   edit branch = @root else return
@@ -169,7 +178,7 @@ fn Tally.rebalance(edit self) {
 }
 
 fn Tally.rotate_left(edit self) {
-  claim if (old self).is_valid_below() { @is_valid() and @is_same(old self) }
+  claim if (old self).is_valid_below() { @is_summed() and @is_same(old self) }
 
   var top = @root.take() else panic("a tilted tree has a root")
   var risen = top.right.root.take() else panic("a tree's taller side has a root")
@@ -185,7 +194,7 @@ fn Tally.rotate_left(edit self) {
 }
 
 fn Tally.rotate_right(edit self) {
-  claim if (old self).is_valid_below() { @is_valid() and @is_same(old self) }
+  claim if (old self).is_valid_below() { @is_summed() and @is_same(old self) }
 
   var top = @root.take() else panic("a tilted tree has a root")
   var risen = top.left.root.take() else panic("a tree's taller side has a root")
@@ -223,13 +232,22 @@ pub spec fn Tally.sum_up_to(self, limit: K) -> Int {
   branch.left.sum_up_to(limit) + own + branch.right.sum_up_to(limit)
 }
 
-// The keys are in order, and each branch's total is right. Balance is only tested.
-pub spec fn Tally.is_valid(self) -> Bool {
+pub spec fn Tally.is_valid(self) -> Bool { @is_summed() and @is_balanced() }
+
+// The keys are in order, and each branch's total and height are right.
+spec fn Tally.is_summed(self) -> Bool {
   branch = @root else return true
-  branch.left.is_valid()
-    and branch.right.is_valid()
+  branch.left.is_summed()
+    and branch.right.is_summed()
     and branch.is_ordered()
     and branch.total == branch.left.total() + branch.weight + branch.right.total()
+    and branch.height == @true_height()
+}
+
+// The heights of each branch's two sides differ by at most one.
+spec fn Tally.is_balanced(self) -> Bool {
+  branch = @root else return true
+  branch.left.is_balanced() and branch.right.is_balanced() and -1 <= @tilt() <= 1
 }
 
 // Whether this differs from `before` just by adding `change` to one key's weight.

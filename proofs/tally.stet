@@ -11,10 +11,21 @@ spec fn Branch.is_ordered(self) -> Bool {
     }
 }
 
-// Valid, except that the root's total may be stale.
+// Summed, except that the root's total and height may be stale.
 spec fn Tally.is_valid_below(self) -> Bool {
   branch = @root else return true
-  branch.left.is_valid() and branch.right.is_valid() and branch.is_ordered()
+  branch.left.is_summed() and branch.right.is_summed() and branch.is_ordered()
+}
+
+// Balanced, except that the root may tilt by two.
+spec fn Tally.is_nearly_balanced(self) -> Bool {
+  branch = @root else return true
+  branch.left.is_balanced() and branch.right.is_balanced() and -2 <= @tilt() <= 2
+}
+
+spec fn Tally.true_height(self) -> Int {
+  branch = @root else return 0
+  1 + max(branch.left.height(), branch.right.height())
 }
 
 spec fn Tally.is_same(self, before: Tally<K>) -> Bool {
@@ -29,7 +40,7 @@ spec fn Tally.is_same(self, before: Tally<K>) -> Bool {
 }
 
 proof fn sum_bounds<K: Ordered + Copy + Owned>(tally: Tally<K>, limit: K) {
-  require tally.is_valid()
+  require tally.is_summed()
 
   about tally.sum_up_to(limit)
   claim tally.sum_up_to(limit) <= tally.total()
@@ -107,4 +118,17 @@ proof fn count_in_three(
 
   claim numbers.count(whole)
     == numbers.count(left) + numbers.count(right) + if has_own { numbers.count(own) } else { 0 }
+}
+
+// No call recurses deeper than the tree is high, and that's at most about twice the logarithm of
+// its total.
+pub proof fn stays_shallow<K: Ordered + Copy + Owned>(tally: Tally<K>) {
+  require tally.is_valid()
+  claim 1 << (tally.height() / 2) <= tally.total() + 1
+  claim tally.height() <= 113
+
+  if tally.root is some(branch) {
+    stays_shallow(branch.left)
+    stays_shallow(branch.right)
+  }
 }
