@@ -11,7 +11,7 @@
 // The functions are `internal` because a `proved require` on a `pub` one would make each program
 // that uses the package repeat all of its proofs.
 
-part proofs/forest, proofs/sizes
+part proofs/forest, proofs/sizes, proofs/bounds
 
 import splitmix
 import ./tally { Tally, equal_keys }
@@ -48,6 +48,7 @@ internal fn Forest.add_node(edit self) {
 
   @nodes.push(Node { rank: splitmix.next(edit @random_state), edge: none })
   @children.push(Tally())
+  proof no_new_edges(old @nodes, @nodes)
 }
 
 internal fn Forest.leader(self, node: Size, level: Level) -> Size {
@@ -183,8 +184,10 @@ internal fn Forest.level_with_more_than(self, node: Size, size: Size) -> Level? 
 }
 
 internal fn Forest.group_count(self, level: Level) -> Size {
-  claim if @is_valid() and level == level { result == @size() - @merges_up_to(level) }
+  proved require @is_valid(), level == level
+  claim result == @size() - @merges_up_to(level)
 
+  proof @few_merges()
   @nodes.size - @merges.total_up_to(level)
 }
 
@@ -222,6 +225,7 @@ internal fn Forest.join(edit self, a: Size, b: Size, level: Level) -> Level? {
       == (old self).merges_up_to(cut) + Int(level <= cut and not (old self).are_together(a, b, cut))
   }
 
+  proof @few_merges()
   before = @splice(a, b, level)
   @merges.put(level, @merges.weight(level) + 1)
   if before is some(higher) { @merges.put(higher, @merges.weight(higher) - 1) }
@@ -245,6 +249,7 @@ fn Forest.splice(edit self, a: Size, b: Size, level: Level) -> Level? {
   }
 
   claim if result is some(met) { met == met }
+  claim trades_edges(old @nodes, @nodes, level, result)
 
   proof zip_starts(@nodes, a, b, level)
   var lower = a, upper = b, pending = level
@@ -255,6 +260,7 @@ fn Forest.splice(edit self, a: Size, b: Size, level: Level) -> Level? {
       and pending == pending
     invariant is_zipping(old @nodes, a, b, level, @nodes, lower, upper, pending)
     invariant @is_sized_off_paths(lower, upper)
+    invariant trades_edges(old @nodes, @nodes, level, pending)
     decreases headroom(@nodes, lower) + headroom(@nodes, upper)
 
     proof zip_turns(old @nodes, a, b, level, @nodes, lower, upper, pending)
@@ -291,12 +297,14 @@ fn Forest.demote(edit self, lower: Size, upper: Size, level: Level) -> Edge<Leve
     and identical(result, old @nodes[lower].edge)
   claim is_displaced(old @nodes, @nodes, lower, upper, level)
   claim @is_sized_off_paths(result?.parent else upper, upper)
+  claim trades_edges(old @nodes, @nodes, level, result?.level)
 
   // It no longer leads at that level or above, so it hands over the children that it has there.
   while @children[lower].last_key() is some((child_level, child)) and level <= child_level {
     // Moving a child changes no grouping, given the link that's about to be made.
     invariant @is_linked() and is_handed_over(old @nodes, @nodes, lower, upper, level)
     invariant @is_sized_off_paths(lower, upper)
+    invariant every cut: Level { edge_count(@nodes, cut) == edge_count(old @nodes, cut) }
     decreases child_count(@nodes, lower)
 
     spec before = self
@@ -319,9 +327,11 @@ fn Forest.reattach(edit self, node: Size, target: Size, level: Level) -> Edge<Le
   claim @is_linked() and is_reattached(old @nodes, @nodes, node, target, level)
   claim identical(result, old @nodes[node].edge)
   claim @has_sized_since(old self, node)
+  claim trades_edges(old @nodes, @nodes, level, result?.level)
 
   replacement = Edge { parent: @leader(target, level), level }
   displaced = replace(edit @nodes[node].edge, replacement)
+  proof one_edge_traded(old @nodes, @nodes, node, level)
   if displaced is some(edge) { @children[edge.parent].put((edge.level, node), 0) }
   @record_size(node)
   displaced
@@ -361,7 +371,7 @@ fn Forest.outranks(self, a: Size, b: Size) -> Bool {
 internal spec fn Forest.size(self) -> Int { @nodes.size }
 
 internal spec fn Forest.is_valid(self) -> Bool {
-  @is_linked() and @is_sized() and @merges.is_valid()
+  @is_linked() and @is_sized() and @counts_its_edges()
 }
 
 internal spec fn Forest.merges_up_to(self, level: Level) -> Int { @merges.sum_up_to(level) }

@@ -104,6 +104,39 @@ pub proof fn Tally.sum_is_count(self, limit: K, n: Int, key_of: fn(Int) -> K?) {
   }
 }
 
+// If each weight is at most a count of the numbers that have its key, then so is the total. Up to
+// two keys may be exceptions.
+pub proof fn Tally.total_is_covered(self, n: Int, key_of: fn(Int) -> K?, first: K?, second: K?) {
+  require @is_valid()
+  require every key: K {
+    if @weight_of(key) > 0 and first != key and second != key {
+      @weight_of(key) <= range_list(0, n).count(i => key_of(i) is some(its) and its == key)
+    }
+  }
+
+  claim @total()
+    <= range_list(0, n).count(i => key_of(i) is some(key) and @weight_of(key) > 0)
+      + @weight_if_any(first)
+      + @weight_if_any(second)
+
+  if @root is some(branch) {
+    branch.left.total_is_covered(n, key_of, first, second)
+    branch.right.total_is_covered(n, key_of, first, second)
+    count_in_three(
+      range_list(0, n),
+      i => key_of(i) is some(key) and @weight_of(key) > 0,
+      i => key_of(i) is some(key) and branch.left.weight_of(key) > 0,
+      i => key_of(i) is some(key) and branch.right.weight_of(key) > 0,
+      i => key_of(i) is some(key) and key == branch.key,
+      true,
+    )
+  }
+}
+
+pub spec fn Tally.weight_if_any(self, key: K?) -> Int {
+  if key is some(its) { @weight_of(its) } else { 0 }
+}
+
 proof fn count_in_three(
   numbers: [Int],
   whole: fn(Int) -> Bool,
