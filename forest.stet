@@ -268,6 +268,7 @@ fn Forest.splice(edit self, a: Size, b: Size, level: Level) -> Level? {
     if @nodes[lower].edge is some(edge) and edge.level <= pending {
       proof zip_climbs(old @nodes, a, b, level, @nodes, lower, upper, pending)
       parent = edge.parent
+      proof @finds_room(lower, upper, lower)
       @record_size(lower)
       lower = parent
       continue
@@ -308,6 +309,7 @@ fn Forest.demote(edit self, lower: Size, upper: Size, level: Level) -> Edge<Leve
     decreases child_count(@nodes, lower)
 
     spec before = self
+    proof @finds_room(lower, upper, child)
     _ = @reattach(child, upper, child_level)
     proof one_child_fewer(before.nodes, @nodes, lower, child)
     proof hand_over(old @nodes, before.nodes, @nodes, lower, upper, level, child, child_level)
@@ -315,6 +317,7 @@ fn Forest.demote(edit self, lower: Size, upper: Size, level: Level) -> Edge<Leve
   }
 
   spec before = self
+  proof @finds_room(lower, upper, lower)
   displaced = @reattach(lower, upper, level)
   proof displace(old @nodes, before.nodes, @nodes, lower, upper, level)
   proof stays_sized(before, self, lower, upper, level, displaced?.parent else upper)
@@ -324,6 +327,7 @@ fn Forest.demote(edit self, lower: Size, upper: Size, level: Level) -> Edge<Leve
 // Gives a node an edge to the leader of `target` at some level, and returns the edge that it had.
 fn Forest.reattach(edit self, node: Size, target: Size, level: Level) -> Edge<Level>? {
   proved require @is_linked(), is_above(@nodes, target, node), level == level
+  proved require @has_room_for(node)
   claim @is_linked() and is_reattached(old @nodes, @nodes, node, target, level)
   claim identical(result, old @nodes[node].edge)
   claim @has_sized_since(old self, node)
@@ -339,7 +343,7 @@ fn Forest.reattach(edit self, node: Size, target: Size, level: Level) -> Edge<Le
 
 // Writes the size of a node's subtree in its parent's list of children.
 fn Forest.record_size(edit self, node: Size) {
-  proved require is_ranked(@nodes), @lists_all_but(node), node < @size()
+  proved require is_ranked(@nodes), @lists_all_but(node), node < @size(), @has_room_for(node)
   claim @is_linked() and @has_sized_since(old self, node)
 
   edge = @nodes[node].edge else return
@@ -356,12 +360,15 @@ fn Forest.record_sizes_from(edit self, node: Size) {
     invariant @is_linked() and @is_sized_off_paths(at, at) and at < @size()
     decreases headroom(@nodes, at)
 
+    proof @finds_room(at, at, at)
     @record_size(at)
     at = parent
   }
 }
 
 fn Forest.outranks(self, a: Size, b: Size) -> Bool {
+  proved require max(a, b) < @size()
+
   @nodes[a].rank > @nodes[b].rank or (@nodes[a].rank == @nodes[b].rank and a > b)
 }
 

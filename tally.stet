@@ -3,7 +3,9 @@
 
 part proofs/tally
 
-pub type Tally<K: Ordered + Copy + Owned> { root: Box<Branch<K>>? }
+const max_total = 1 << 56  // This is the largest Size.
+
+internal type Tally<K: Ordered + Copy + Owned> { root: Box<Branch<K>>? }
 
 type Branch<K: Ordered + Copy + Owned> {
   key: K,
@@ -14,12 +16,12 @@ type Branch<K: Ordered + Copy + Owned> {
   right: Tally<K>,
 }
 
-pub fn Tally.new() -> Tally<K> { Tally { root: none } }
+internal fn Tally.new() -> Tally<K> { Tally { root: none } }
 
-pub fn Tally.total(self) -> Size { @root?.total else 0 }
+internal fn Tally.total(self) -> Size { @root?.total else 0 }
 
 // Returns 0 for a key that isn't there.
-pub fn Tally.weight(self, key: K) -> Size {
+internal fn Tally.weight(self, key: K) -> Size {
   claim if @is_valid() and key == key { result == @weight_of(key) }
 
   branch = @root else return 0
@@ -29,8 +31,9 @@ pub fn Tally.weight(self, key: K) -> Size {
 }
 
 // Adds up the weights of the keys that are at or below a limit.
-pub fn Tally.total_up_to(self, limit: K) -> Size {
-  claim if @is_valid() and limit == limit { result == @sum_up_to(limit) }
+internal fn Tally.total_up_to(self, limit: K) -> Size {
+  proved require @is_valid(), limit == limit
+  claim result == @sum_up_to(limit)
 
   branch = @root else return 0
   if limit < branch.key { return branch.left.total_up_to(limit) }
@@ -38,7 +41,7 @@ pub fn Tally.total_up_to(self, limit: K) -> Size {
 }
 
 // Returns the lowest key at which the running total is at least `goal`.
-pub fn Tally.key_reaching(self, goal: Size) -> K? {
+internal fn Tally.key_reaching(self, goal: Size) -> K? {
   claim if @is_valid() and result is some(lowest) { lowest == lowest and @weight_of(lowest) > 0 }
   claim if @is_valid() and goal > 0 {
     every key: K {
@@ -57,7 +60,7 @@ pub fn Tally.key_reaching(self, goal: Size) -> K? {
 }
 
 // Appends the keys that are at or below a limit, in order.
-pub fn Tally.list_up_to(self, limit: K, edit out: List<K>) {
+internal fn Tally.list_up_to(self, limit: K, edit out: List<K>) {
   claim if @is_valid() and (old out).all(key => key == key) { out.all(key => key == key) }
   claim if @is_valid() and limit == limit {
     every key: K {
@@ -73,7 +76,7 @@ pub fn Tally.list_up_to(self, limit: K, edit out: List<K>) {
   branch.right.list_up_to(limit, edit out)
 }
 
-pub fn Tally.last_key(self) -> K? {
+internal fn Tally.last_key(self) -> K? {
   claim if @is_valid() and result is some(last) { @weight_of(last) > 0 }
   claim every key: K {
     if @is_valid() and @weight_of(key) > 0 { result is some(last) and key <= last }
@@ -84,20 +87,16 @@ pub fn Tally.last_key(self) -> K? {
 }
 
 // Sets a key's weight. A weight of 0 removes the key.
-pub fn Tally.put(edit self, key: K, weight: Size) {
-  claim if (old self).is_valid() and key == key {
-    every other: K {
-      @weight_of(other) == if other == key { weight } else { (old self).weight_of(other) }
-    }
+internal fn Tally.put(edit self, key: K, weight: Size) {
+  proved require @is_valid(), key == key, @total() + weight <= max_total
+  claim every other: K {
+    @weight_of(other) == if other == key { weight } else { (old self).weight_of(other) }
   } by {
     equal_keys(old self, key)
   }
 
-  claim if (old self).is_valid() and key == key {
-    @is_valid() and @is_changed(old self, key, weight - (old self).weight_of(key))
-  }
-
-  claim if (old self).is_valid() and key == key { -1 <= @height() - (old self).height() <= 1 }
+  claim @is_valid() and @is_changed(old self, key, weight - (old self).weight_of(key))
+  claim -1 <= @height() - (old self).height() <= 1
 
   edit branch = @root else {
     if weight > 0 {
@@ -126,10 +125,11 @@ pub fn Tally.put(edit self, key: K, weight: Size) {
 
 // Removes the highest key, and returns it with its weight.
 fn Tally.pop_last(edit self) -> (K, Size)? {
+  proved require @is_valid()
   claim (result is none) == (old @root is none)
   claim if result is none { @root is none }
-  claim if (old self).is_valid() { -1 <= @height() - (old self).height() <= 0 }
-  claim if (old self).is_valid() and result is some((key, weight)) {
+  claim -1 <= @height() - (old self).height() <= 0
+  claim if result is some((key, weight)) {
     @is_valid() and weight > 0 and @is_changed(old self, key, -weight) and every other: K {
       if @weight_of(other) > 0 { other < key }
     }
@@ -156,13 +156,10 @@ fn Tally.tilt(self) -> Int {
 
 // Mends the root after a change to its weight, or to one key below it.
 fn Tally.rebalance(edit self) {
-  claim if (old self).is_valid_below() { @is_summed() and @is_same(old self) }
-  claim if (old self).is_valid_below() and (old self).is_nearly_balanced() {
-    @is_balanced()
-      and (old self).true_height() - Int((old self).tilt().abs() == 2)
-        <= @height()
-        <= (old self).true_height()
-  }
+  proved require @is_valid_below(), @is_nearly_balanced()
+  claim @is_valid() and @is_same(old self)
+  claim @height() == (old self).true_height()
+    or ((old self).tilt().abs() == 2 and @height() == (old self).true_height() - 1)
 
   tilt = @tilt()
   edit branch = @root else return
@@ -178,11 +175,12 @@ fn Tally.rebalance(edit self) {
 }
 
 fn Tally.rotate_left(edit self) {
-  claim if (old self).is_valid_below() { @is_summed() and @is_same(old self) }
+  proved require @is_valid_below(), @root is some(branch) and branch.right.root is not none
+  claim @is_summed() and @is_same(old self)
 
   var top = @root.take() else panic("a tilted tree has a root")
   var risen = top.right.root.take() else panic("a tree's taller side has a root")
-  prove if (old self).is_valid_below() { top.key < risen.key } by {
+  prove top.key < risen.key by {
     prove (old self).root is some(branch) and branch.right.weight_of(risen.key) > 0
   }
 
@@ -194,11 +192,12 @@ fn Tally.rotate_left(edit self) {
 }
 
 fn Tally.rotate_right(edit self) {
-  claim if (old self).is_valid_below() { @is_summed() and @is_same(old self) }
+  proved require @is_valid_below(), @root is some(branch) and branch.left.root is not none
+  claim @is_summed() and @is_same(old self)
 
   var top = @root.take() else panic("a tilted tree has a root")
   var risen = top.left.root.take() else panic("a tree's taller side has a root")
-  prove if (old self).is_valid_below() { risen.key < top.key } by {
+  prove risen.key < top.key by {
     prove (old self).root is some(branch) and branch.left.weight_of(risen.key) > 0
   }
 
@@ -210,13 +209,16 @@ fn Tally.rotate_right(edit self) {
 }
 
 fn Branch.refresh(edit self) {
+  proved require @left.is_summed(), @right.is_summed(), @weight > 0
+  proved require @left.total() + @weight + @right.total() <= max_total
+
   @total = @left.total() + @weight + @right.total()
   @height = 1 + max(@left.height(), @right.height())
 }
 
 // The claims above are written in these terms.
 
-pub spec fn Tally.weight_of(self, key: K) -> Int {
+internal spec fn Tally.weight_of(self, key: K) -> Int {
   claim result >= 0
 
   branch = @root else return 0
@@ -224,7 +226,7 @@ pub spec fn Tally.weight_of(self, key: K) -> Int {
   branch.left.weight_of(key) + own + branch.right.weight_of(key)
 }
 
-pub spec fn Tally.sum_up_to(self, limit: K) -> Int {
+internal spec fn Tally.sum_up_to(self, limit: K) -> Int {
   claim result >= 0
 
   branch = @root else return 0
@@ -232,7 +234,7 @@ pub spec fn Tally.sum_up_to(self, limit: K) -> Int {
   branch.left.sum_up_to(limit) + own + branch.right.sum_up_to(limit)
 }
 
-pub spec fn Tally.is_valid(self) -> Bool { @is_summed() and @is_balanced() }
+internal spec fn Tally.is_valid(self) -> Bool { @is_summed() and @is_balanced() }
 
 // The keys are in order, and each branch's total and height are right.
 spec fn Tally.is_summed(self) -> Bool {
@@ -241,7 +243,7 @@ spec fn Tally.is_summed(self) -> Bool {
     and branch.right.is_summed()
     and branch.is_ordered()
     and branch.total == branch.left.total() + branch.weight + branch.right.total()
-    and branch.height == @true_height()
+    and branch.height == @true_height() <= branch.total
 }
 
 // The heights of each branch's two sides differ by at most one.
@@ -251,7 +253,7 @@ spec fn Tally.is_balanced(self) -> Bool {
 }
 
 // Whether this differs from `before` just by adding `change` to one key's weight.
-pub spec fn Tally.is_changed(self, before: Tally<K>, key: K, change: Int) -> Bool {
+internal spec fn Tally.is_changed(self, before: Tally<K>, key: K, change: Int) -> Bool {
   @total() == before.total() + change
     and (every other: K {
       @weight_of(other) == before.weight_of(other) + if other == key { change } else { 0 }

@@ -64,6 +64,7 @@ UnorderedLevel is Shown {
 // The seed affects only speed. If the links come from someone who might want to slow you down, pass
 // one that they can't guess.
 pub fn Groups.new(seed: u64 = 0) -> Groups<K, Level> {
+  claim never panics
   claim terminates
   claim result.key_count() == 0 and result.links.size == 0
 
@@ -76,6 +77,7 @@ pub fn Groups.has(self, key: K) -> Bool { @keys.has(key) }
 
 // Adds a key that's alone until it's linked. If the key is already there, this does nothing.
 pub fn Groups.add(edit self, key: K) {
+  claim never panics
   claim terminates
   claim every other: K { @has(other) == (other == key or (old self).has(other)) }
   claim identical(@links, old @links)
@@ -85,6 +87,7 @@ pub fn Groups.add(edit self, key: K) {
 
 // Puts two keys together from the given level up, and adds either one that's new.
 pub fn Groups.link(edit self, a: K, b: K, level: Level) -> Outcome<Level> fails UnorderedLevel {
+  claim never panics except ["deep recursion"]
   claim terminates
   claim fails == (level != level)
   claim if fails { identical(self, old self) }
@@ -128,6 +131,7 @@ pub fn Groups.link(edit self, a: K, b: K, level: Level) -> Outcome<Level> fails 
 }
 
 pub fn Groups.are_together(self, a: K, b: K, level: Level) -> Bool fails UnorderedLevel {
+  claim never panics
   claim terminates
   claim fails == (level != level)
   claim if succeeds {
@@ -142,6 +146,7 @@ pub fn Groups.are_together(self, a: K, b: K, level: Level) -> Bool fails Unorder
 
 // Returns the lowest level at which two keys are together.
 pub fn Groups.meeting(self, a: K, b: K) -> Meeting<Level> {
+  claim never panics
   claim terminates
   claim match result {
     :at(lowest) => a != b
@@ -159,6 +164,7 @@ pub fn Groups.meeting(self, a: K, b: K) -> Meeting<Level> {
 
 // Returns the keys in a key's group, in ascending order, or none for an unknown key.
 pub fn Groups.group(self, key: K, level: Level) -> List<K>? fails UnorderedLevel {
+  claim never panics except ["deep recursion"]
   claim terminates
   claim fails == (level != level)
   claim if succeeds { (result is not none) == @has(key) }
@@ -182,6 +188,7 @@ pub fn Groups.group(self, key: K, level: Level) -> List<K>? fails UnorderedLevel
 
 // Returns all the groups at a level. Each is in ascending order, and so are their first keys.
 pub fn Groups.all_groups(self, level: Level) -> List<List<K>> fails UnorderedLevel {
+  claim never panics
   claim terminates
   claim fails == (level != level)
   claim if succeeds {
@@ -209,6 +216,7 @@ pub fn Groups.all_groups(self, level: Level) -> List<List<K>> fails UnorderedLev
 
 // Returns the number of keys in a key's group, counting itself, or none for an unknown key.
 pub fn Groups.group_size(self, key: K, level: Level) -> Size? fails UnorderedLevel {
+  claim never panics except ["deep recursion"]
   claim terminates
   claim fails == (level != level)
   claim if succeeds { (result is not none) == @has(key) }
@@ -223,6 +231,7 @@ pub fn Groups.group_size(self, key: K, level: Level) -> Size? fails UnorderedLev
 // Returns each level at which a key's group grows, from the lowest, with its size there. Below them
 // all, the key is alone. Returns none for an unknown key.
 pub fn Groups.growth(self, key: K) -> List<Growth<Level>>? {
+  claim never panics except ["deep recursion"]
   claim terminates
   claim (result is not none) == @has(key)
   claim if result is some(steps) {
@@ -245,6 +254,7 @@ pub fn Groups.growth(self, key: K) -> List<Growth<Level>>? {
 }
 
 pub fn Groups.group_count(self, level: Level) -> Size fails UnorderedLevel {
+  claim never panics except ["deep recursion"]
   claim terminates
   claim fails == (level != level)
   claim if succeeds { result == @groups_left(level) }
@@ -255,6 +265,7 @@ pub fn Groups.group_count(self, level: Level) -> Size fails UnorderedLevel {
 
 // Returns the lowest level at which there are `count` groups.
 pub fn Groups.cutoff(self, count: Int) -> Cutoff<Level> {
+  claim never panics except ["deep recursion"]
   claim terminates
   claim (result is :below_every_link) == (count == @key_count())
   claim match result {

@@ -73,3 +73,135 @@ proof fn Forest.few_merges(self) {
 
   @merges.total_is_covered(@size(), node => level_at(@nodes, node), none, none)
 }
+
+// The entry, among a node's children, by which the path from `start` comes to it.
+spec fn entry<Level: Copy + Owned>(nodes: [Node<Level>], start: Int, node: Int) -> (Level, Size)? {
+  decreases max(headroom(nodes, start), 0)
+
+  edge = try nodes.get(start)?.edge
+  if not (nodes.size <= 1 << 56 and is_above(nodes, edge.parent, start)) { return none }
+  if edge.parent == node { (edge.level, Size(start)) } else { entry(nodes, edge.parent, node) }
+}
+
+proof fn enters_by_a_child<Level: Ordered + Copy + Owned>(
+  nodes: [Node<Level>],
+  start: Int,
+  node: Int,
+) {
+  require is_ranked(nodes), 0 <= start < nodes.size
+  decreases headroom(nodes, start)
+  claim (entry(nodes, start, node) is not none)
+    == (start != node and is_on_path(nodes, start, node))
+  claim if entry(nodes, start, node) is not none { is_above(nodes, node, start) }
+
+  if nodes[start].edge is some(edge) { enters_by_a_child(nodes, edge.parent, node) }
+}
+
+proof fn enters_by_this_child<Level: Ordered + Copy + Owned>(
+  nodes: [Node<Level>],
+  start: Int,
+  node: Int,
+  key: (Level, Size),
+) {
+  require is_ranked(nodes), 0 <= start < nodes.size, has_edge(nodes, key.1, node, key.0)
+  decreases headroom(nodes, start)
+  claim (entry(nodes, start, node) is some(way) and way == key) == is_on_path(nodes, start, key.1)
+
+  if nodes[start].edge is some(edge) {
+    enters_by_this_child(nodes, edge.parent, node, key)
+    enters_by_a_child(nodes, edge.parent, key.1)
+    enters_by_a_child(nodes, edge.parent, node)
+  }
+}
+
+spec fn subtree_size<Level: Owned>(nodes: [Node<Level>], node: Int) -> Int {
+  opaque
+
+  claim 0 <= result <= nodes.size
+
+  range_list(0, nodes.size).count(start => is_on_path(nodes, start, node))
+}
+
+// Partway through a splice, a node's children may add up to more than its subtree holds, but only
+// by the two on the paths whose sizes are stale.
+proof fn Forest.total_is_nearly_right(self, a: Int, b: Int, node: Int) {
+  require @is_linked(), @is_sized_off_paths(a, b)
+  require 0 <= a < @size(), 0 <= b < @size(), 0 <= node < @size()
+  decreases (1 << 130) - headroom(@nodes, node)
+
+  spec children = @children[node]
+  spec first = entry(@nodes, a, node)
+  spec second = entry(@nodes, b, node)
+  claim 1 + children.total()
+    <= subtree_size(@nodes, node) + children.weight_if_any(first) + children.weight_if_any(second)
+
+  spec all = range_list(0, @nodes.size)
+  prove every key: (Level, Size) {
+    if children.weight_of(key) > 0 and first != key and second != key {
+      children.weight_of(key) <= all.count(i => entry(@nodes, i, node) is some(its) and its == key)
+    }
+  } by {
+    enters_by_this_child(@nodes, a, node, key)
+    enters_by_this_child(@nodes, b, node, key)
+    enters_by_a_child(@nodes, a, key.1)
+    enters_by_a_child(@nodes, b, key.1)
+    @total_is_nearly_right(a, b, key.1)
+    equal_keys(children, key)
+    subtree_of_child(@nodes, node, key)
+  }
+
+  children.total_is_covered(@nodes.size, i => entry(@nodes, i, node), first, second)
+  prove every i in all {
+    (entry(@nodes, i, node) is not none) == (i != node and is_on_path(@nodes, i, node))
+  } by {
+    enters_by_a_child(@nodes, i, node)
+  }
+
+  count_differs_at(
+    all,
+    node,
+    i => is_on_path(@nodes, i, node),
+    i => entry(@nodes, i, node) is not none,
+  )
+  prove all.count(i => entry(@nodes, i, node) is some(key) and children.weight_of(key) > 0)
+    <= all.count(i => entry(@nodes, i, node) is not none)
+}
+
+proof fn subtree_of_child<Level: Ordered + Copy + Owned>(
+  nodes: [Node<Level>],
+  node: Int,
+  key: (Level, Size),
+) {
+  require is_ranked(nodes), has_edge(nodes, key.1, node, key.0)
+
+  spec all = range_list(0, nodes.size)
+  claim all.count(i => entry(nodes, i, node) is some(its) and its == key)
+    == subtree_size(nodes, key.1)
+
+  prove every i in all {
+    (entry(nodes, i, node) is some(its) and its == key) == is_on_path(nodes, i, key.1)
+  } by {
+    enters_by_this_child(nodes, i, node, key)
+  }
+}
+
+// A node's size is at most the forest's, and no list of children is anywhere near overflowing.
+spec fn Forest.has_room_for(self, node: Int) -> Bool {
+  0 <= node < @children.size
+    and @children[node].total() < @size()
+    and every children in @children { children.total() <= 3 * @size() }
+}
+
+proof fn Forest.finds_room(self, a: Int, b: Int, node: Int) {
+  require @is_linked(), @is_sized_off_paths(a, b)
+  require 0 <= a < @size(), 0 <= b < @size(), 0 <= node < @size()
+  require not is_above(@nodes, node, a), not is_above(@nodes, node, b)
+  claim @has_room_for(node)
+
+  enters_by_a_child(@nodes, a, node)
+  enters_by_a_child(@nodes, b, node)
+  @total_is_nearly_right(a, b, node)
+  prove every other in 0..@size() { @children[other].total() <= 3 * @size() } by {
+    @total_is_nearly_right(a, b, other)
+  }
+}

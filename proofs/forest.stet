@@ -59,7 +59,7 @@ spec fn lists_children<Level: Ordered + Copy + Owned>(
 ) -> Bool {
   children.is_valid() and every key: (Level, Size) {
     if children.weight_of(key) > 0 {
-      has_edge(nodes, key.1, parent, key.0)
+      has_edge(nodes, key.1, parent, key.0) and children.weight_of(key) <= nodes.size
     } else {
       key.1 == missing or not has_edge(nodes, key.1, parent, key.0)
     }

@@ -14,7 +14,10 @@ spec fn Branch.is_ordered(self) -> Bool {
 // Summed, except that the root's total and height may be stale.
 spec fn Tally.is_valid_below(self) -> Bool {
   branch = @root else return true
-  branch.left.is_summed() and branch.right.is_summed() and branch.is_ordered()
+  branch.left.is_summed()
+    and branch.right.is_summed()
+    and branch.is_ordered()
+    and branch.left.total() + branch.weight + branch.right.total() <= max_total
 }
 
 // Balanced, except that the root may tilt by two.
@@ -67,7 +70,7 @@ proof fn sum_bounds<K: Ordered + Copy + Owned>(tally: Tally<K>, limit: K) {
 }
 
 // Two floats can be equal without being identical.
-pub proof fn equal_keys<K: Ordered + Copy + Owned>(tally: Tally<K>, key: K) {
+internal proof fn equal_keys<K: Ordered + Copy + Owned>(tally: Tally<K>, key: K) {
   claim every other: K {
     if other == key { tally.weight_of(other) == tally.weight_of(key) }
   }
@@ -79,7 +82,7 @@ pub proof fn equal_keys<K: Ordered + Copy + Owned>(tally: Tally<K>, key: K) {
 }
 
 // If each weight counts the numbers that have its key, then a running total counts them too.
-pub proof fn Tally.sum_is_count(self, limit: K, n: Int, key_of: fn(Int) -> K?) {
+internal proof fn Tally.sum_is_count(self, limit: K, n: Int, key_of: fn(Int) -> K?) {
   require @is_valid()
   require every key: K {
     if key <= limit and @weight_of(key) > 0 {
@@ -106,7 +109,13 @@ pub proof fn Tally.sum_is_count(self, limit: K, n: Int, key_of: fn(Int) -> K?) {
 
 // If each weight is at most a count of the numbers that have its key, then so is the total. Up to
 // two keys may be exceptions.
-pub proof fn Tally.total_is_covered(self, n: Int, key_of: fn(Int) -> K?, first: K?, second: K?) {
+internal proof fn Tally.total_is_covered(
+  self,
+  n: Int,
+  key_of: fn(Int) -> K?,
+  first: K?,
+  second: K?,
+) {
   require @is_valid()
   require every key: K {
     if @weight_of(key) > 0 and first != key and second != key {
@@ -133,7 +142,7 @@ pub proof fn Tally.total_is_covered(self, n: Int, key_of: fn(Int) -> K?, first: 
   }
 }
 
-pub spec fn Tally.weight_if_any(self, key: K?) -> Int {
+internal spec fn Tally.weight_if_any(self, key: K?) -> Int {
   if key is some(its) { @weight_of(its) } else { 0 }
 }
 
@@ -155,7 +164,7 @@ proof fn count_in_three(
 
 // No call recurses deeper than the tree is high, and that's at most about twice the logarithm of
 // its total.
-pub proof fn stays_shallow<K: Ordered + Copy + Owned>(tally: Tally<K>) {
+internal proof fn stays_shallow<K: Ordered + Copy + Owned>(tally: Tally<K>) {
   require tally.is_valid()
   claim 1 << (tally.height() / 2) <= tally.total() + 1
   claim tally.height() <= 113
