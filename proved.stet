@@ -13,6 +13,35 @@ pub proof fn together_stays_together(groups: Places, a: Text, b: Text, low: F64,
   joining.higher_levels_join_more(groups.links, a, b, low, high)
 }
 
+pub proof fn sizes_are_those_listed(groups: Places, key: Text, level: F64) {
+  require level == level
+  claim groups.group_size(key, level) == groups.group(key, level)?.size
+  claim groups.group_count(level) == groups.all_groups(level).size
+}
+
+// A cutoff's level lists the number of groups that it says, and every lower one lists too many.
+pub proof fn cutoffs_are_those_listed(groups: Places, count: Int, level: F64) {
+  claim if groups.all_groups(level) returns listed {
+    match groups.cutoff(count) {
+      :at(lowest) => (listed.size > count) == (level < lowest)
+        and if level == lowest { listed.size == count }
+      :skipped(lowest, fewer) => fewer < count
+        and (if level < lowest { listed.size > count } else { listed.size <= fewer })
+        and if level == lowest { listed.size == fewer }
+      :below_every_link => count == groups.key_count()
+      :out_of_reach => listed.size != count
+    }
+  }
+
+  prove every lowest: F64 {
+    (if lowest <= level { groups.groups_left(level) <= groups.groups_left(lowest) })
+      and if level <= lowest { groups.groups_left(lowest) <= groups.groups_left(level) }
+  } by {
+    groups.counts_only_fall(lowest, level)
+    groups.counts_only_fall(level, lowest)
+  }
+}
+
 // The links may also be repeated or turned around, and the seeds may differ.
 pub proof fn arrival_order_is_ignored(one: Places, other: Places, a: Text, b: Text, level: F64) {
   require every key: Text { one.has(key) == other.has(key) }

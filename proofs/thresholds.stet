@@ -107,3 +107,22 @@ proof fn Groups.listed_keys_are_counted(self, group: [K], key: K, level: Level) 
   prove every other: K { members.count_of(other) == group.count_of(other) }
   permutation_size(group, members)
 }
+
+internal proof fn Groups.counts_only_fall(self, low: Level, high: Level) {
+  claim if low <= high { @groups_left(high) <= @groups_left(low) }
+
+  keys = @keys.keys()
+  joining.merges_leave_the_groups(@links, keys, low)
+  joining.merges_leave_the_groups(@links, keys, high)
+  if low <= high {
+    prove every key in keys {
+      if lowest_joined(@links, key, high) == key { lowest_joined(@links, key, low) == key }
+    } by {
+      lowest = lowest_joined(@links, key, low)
+      joining.lowest_stands_for_its_group(@links, key, lowest, low)
+      joining.higher_levels_join_more(@links, key, lowest, low, high)
+      joining.lowest_stands_for_its_group(@links, lowest, key, high)
+      joining.lowest_stands_for_its_group(@links, key, lowest, high)
+    }
+  }
+}
