@@ -1,8 +1,11 @@
 // Laws that compare several calls. This file is only here for its proofs, which are checked for
 // text keys with float levels.
+
+part proofs/order
+
 import time
-import ./joining
-import ./thresholds { Groups }
+import ./joining { joined, lowest_joined }
+import ./thresholds { Groups, Growth, size_after }
 
 pub type Places = Groups<Text, F64>
 
@@ -11,6 +14,16 @@ pub proof fn together_stays_together(groups: Places, a: Text, b: Text, low: F64,
   claim if groups.are_together(a, b, low) { groups.are_together(a, b, high) }
 
   joining.higher_levels_join_more(groups.links, a, b, low, high)
+}
+
+pub proof fn counts_only_fall(groups: Places) {
+  claim every low: F64 {
+    every high: F64 {
+      if low <= high { groups.groups_left(high) <= groups.groups_left(low) }
+    }
+  } by {
+    groups.fewer_groups_higher_up(low, high)
+  }
 }
 
 pub proof fn sizes_are_those_listed(groups: Places, key: Text, level: F64) {
@@ -33,29 +46,64 @@ pub proof fn cutoffs_are_those_listed(groups: Places, count: Int, level: F64) {
     }
   }
 
-  prove every lowest: F64 {
-    (if lowest <= level { groups.groups_left(level) <= groups.groups_left(lowest) })
-      and if level <= lowest { groups.groups_left(lowest) <= groups.groups_left(level) }
-  } by {
-    groups.counts_only_fall(lowest, level)
-    groups.counts_only_fall(level, lowest)
-  }
+  counts_only_fall(groups)
 }
 
 // The links may also be repeated or turned around, and the seeds may differ.
-pub proof fn arrival_order_is_ignored(one: Places, other: Places, a: Text, b: Text, level: F64) {
-  require every key: Text { one.has(key) == other.has(key) }
-  require joining.are_among(one.links, other.links), joining.are_among(other.links, one.links)
-  require level == level
+pub spec fn differ_only_in_order(one: Places, other: Places) -> Bool {
+  (every key: Text { one.has(key) == other.has(key) })
+    and joining.are_among(one.links, other.links)
+    and joining.are_among(other.links, one.links)
+}
+
+// A level may be spelled 0.0 in one answer and -0.0 in the other.
+pub proof fn arrival_order_is_ignored(
+  one: Places,
+  other: Places,
+  a: Text,
+  b: Text,
+  level: F64,
+  count: Int,
+) {
+  require differ_only_in_order(one, other), level == level
+  claim one.key_count() == other.key_count()
   claim one.are_together(a, b, level) == other.are_together(a, b, level)
   claim one.meeting(a, b) == other.meeting(a, b)
+  claim one.group_size(a, level) == other.group_size(a, level)
+  claim one.group_count(level) == other.group_count(level)
+  claim one.cutoff(count) == other.cutoff(count)
 
-  prove every cut: F64 {
-    joining.joined(one.links, a, b, cut) == joining.joined(other.links, a, b, cut)
-  } by {
-    // Each list of links joins all that the other does.
-    joining.more_links_join_more(one.links, other.links, a, b, cut)
-    joining.more_links_join_more(other.links, one.links, a, b, cut)
+  same_joins(one, other)
+  same_counts(one, other)
+  same_sizes(one, other, a)
+  counts_only_fall(one)
+}
+
+// These calls return unless they run out of memory.
+pub proof fn arrival_order_is_ignored_in_lists(one: Places, other: Places, key: Text, level: F64) {
+  require differ_only_in_order(one, other)
+  claim if one.group(key, level) returns first and other.group(key, level) returns second {
+    first == second
+  }
+
+  claim if one.all_groups(level) returns first and other.all_groups(level) returns second {
+    first == second
+  }
+
+  claim if one.growth(key) returns first and other.growth(key) returns second { first == second }
+
+  same_joins(one, other)
+  same_sizes(one, other, key)
+  if one.group(key, level) returns some(first) and other.group(key, level) returns some(second) {
+    same_group(one, other, first, second, key, level)
+  }
+
+  if one.all_groups(level) returns first and other.all_groups(level) returns second {
+    same_groups(one, other, first, second, level)
+  }
+
+  if one.growth(key) returns some(first) and other.growth(key) returns some(second) {
+    same_growth(one, other, first, second, key)
   }
 }
 

@@ -66,7 +66,7 @@ spec fn is_grouped<K: Key + Ordered + Copy + Owned>(
 }
 
 // A group begins with its lowest key.
-proof fn Groups.first_is_lowest(self, group: [K], key: K, level: Level) {
+internal proof fn Groups.first_is_lowest(self, group: [K], key: K, level: Level) {
   require group.size > 0, @is_group_of(group, group[0], level), group.has(key)
   claim lowest_joined(@links, key, level) == group[0]
 
@@ -108,7 +108,7 @@ proof fn Groups.listed_keys_are_counted(self, group: [K], key: K, level: Level) 
   permutation_size(group, members)
 }
 
-internal proof fn Groups.counts_only_fall(self, low: Level, high: Level) {
+internal proof fn Groups.fewer_groups_higher_up(self, low: Level, high: Level) {
   claim if low <= high { @groups_left(high) <= @groups_left(low) }
 
   keys = @keys.keys()
@@ -124,5 +124,23 @@ internal proof fn Groups.counts_only_fall(self, low: Level, high: Level) {
       joining.lowest_stands_for_its_group(@links, lowest, key, high)
       joining.lowest_stands_for_its_group(@links, key, lowest, high)
     }
+  }
+}
+
+internal spec fn Groups.key_list(self) -> [K] {
+  claim every key: K { result.count_of(key) == Int(@has(key)) }
+  claim result.all_distinct(key => key) and result.size == @key_count()
+
+  @keys.keys()
+}
+
+internal proof fn Groups.sizes_only_grow(self, key: K, low: Level, high: Level) {
+  require low <= high
+  claim @joined_count(key, low) <= @joined_count(key, high)
+
+  prove every other in @keys.keys() {
+    if joined(@links, key, other, low) { joined(@links, key, other, high) }
+  } by {
+    joining.higher_levels_join_more(@links, key, other, low, high)
   }
 }

@@ -1,0 +1,192 @@
+part of proved
+
+// Each call's claims leave room for just one answer, and depend only on which keys are joined.
+
+spec fn join_alike(one: Places, other: Places) -> Bool {
+  (every key: Text { one.has(key) == other.has(key) }) and every x: Text {
+    every y: Text {
+      every cut: F64 {
+        joined(one.links, x, y, cut) == joined(other.links, x, y, cut)
+      }
+    }
+  }
+}
+
+proof fn same_joins(one: Places, other: Places) {
+  require differ_only_in_order(one, other)
+  claim join_alike(one, other)
+
+  prove every x: Text {
+    every y: Text {
+      every cut: F64 {
+        joined(one.links, x, y, cut) == joined(other.links, x, y, cut)
+      }
+    }
+  } by {
+    // Each list of links joins all that the other does.
+    joining.more_links_join_more(one.links, other.links, x, y, cut)
+    joining.more_links_join_more(other.links, one.links, x, y, cut)
+  }
+}
+
+proof fn same_lowest(one: Places, other: Places, key: Text, level: F64) {
+  require join_alike(one, other)
+
+  spec first = lowest_joined(one.links, key, level)
+  spec second = lowest_joined(other.links, key, level)
+  claim first == second
+
+  joining.lowest_stands_for_its_group(one.links, key, first, level)
+  joining.lowest_stands_for_its_group(other.links, key, second, level)
+  joining.lowest_stands_for_its_group(one.links, key, second, level)
+  joining.lowest_stands_for_its_group(other.links, key, first, level)
+  joining.lowest_stands_for_its_group(one.links, second, key, level)
+  joining.lowest_stands_for_its_group(other.links, first, key, level)
+}
+
+proof fn same_counts(one: Places, other: Places) {
+  require join_alike(one, other)
+  claim one.key_count() == other.key_count()
+  claim every level: F64 { one.groups_left(level) == other.groups_left(level) } by {
+    keys = one.key_list()
+    joining.merges_leave_the_groups(one.links, keys, level)
+    joining.merges_leave_the_groups(other.links, keys, level)
+    prove every key in keys {
+      lowest_joined(one.links, key, level) == lowest_joined(other.links, key, level)
+    } by {
+      same_lowest(one, other, key, level)
+    }
+  }
+
+  permutation_size(one.key_list(), other.key_list())
+}
+
+proof fn same_sizes(one: Places, other: Places, key: Text) {
+  require join_alike(one, other)
+  claim every level: F64 {
+    one.joined_count(key, level) == other.joined_count(key, level)
+  } by {
+    permutation_filter(
+      one.key_list(),
+      other.key_list(),
+      each => joined(one.links, key, each, level),
+    )
+    count_same(
+      other.key_list(),
+      each => joined(one.links, key, each, level),
+      each => joined(other.links, key, each, level),
+    )
+  }
+
+  prove is_permutation(one.key_list(), other.key_list())
+}
+
+proof fn same_group(
+  one: Places,
+  other: Places,
+  first: [Text],
+  second: [Text],
+  key: Text,
+  level: F64,
+) {
+  require join_alike(one, other)
+  require one.is_group_of(first, key, level), other.is_group_of(second, key, level)
+  claim first == second
+
+  permutation_sorted(first, second, (x, y) => x < y)
+}
+
+proof fn same_groups(
+  one: Places,
+  other: Places,
+  first: [List<Text>],
+  second: [List<Text>],
+  level: F64,
+) {
+  require join_alike(one, other)
+  require one.are_all_groups(first, level), other.are_all_groups(second, level)
+  claim first == second
+
+  prove every group in first { second.has(group) } by {
+    is_listed_by_both(one, other, group, second, level)
+  }
+
+  prove every group in second { first.has(group) } by {
+    is_listed_by_both(other, one, group, first, level)
+  }
+
+  same_members_sorted(first, second, (x, y) => x.size > 0 and y.size > 0 and x[0] < y[0])
+}
+
+proof fn is_listed_by_both(
+  one: Places,
+  other: Places,
+  group: List<Text>,
+  groups: [List<Text>],
+  level: F64,
+) {
+  require join_alike(one, other), other.are_all_groups(groups, level)
+  require group.size > 0, one.has(group[0]), one.is_group_of(group, group[0], level)
+  claim groups.has(group)
+
+  if groups.first_where(each => each.has(group[0])) is some(found) {
+    one.first_is_lowest(group, group[0], level)
+    other.first_is_lowest(found, group[0], level)
+    same_lowest(one, other, group[0], level)
+    same_group(one, other, group, found, group[0], level)
+  }
+}
+
+spec fn is_whole_growth(groups: Places, key: Text, steps: [Growth<F64>]) -> Bool {
+  groups.is_growth_so_far(key, steps)
+    and every level: F64 { groups.joined_count(key, level) <= size_after(steps) }
+}
+
+proof fn same_growth(
+  one: Places,
+  other: Places,
+  first: [Growth<F64>],
+  second: [Growth<F64>],
+  key: Text,
+) {
+  require every level: F64 {
+    one.joined_count(key, level) == other.joined_count(key, level)
+  }
+
+  require is_whole_growth(one, key, first), is_whole_growth(other, key, second)
+  claim first == second
+
+  prove every at in 0..min(first.size, second.size) { first[at] == second[at] } by {
+    same_step(one, other, first, second, key, at)
+  }
+
+  if first.size < second.size {
+    prove size_after(second[..first.size]) == size_after(first) < second[first.size].size
+  } else if second.size < first.size {
+    prove size_after(first[..second.size]) == size_after(second) < first[second.size].size
+  }
+}
+
+proof fn same_step(
+  one: Places,
+  other: Places,
+  first: [Growth<F64>],
+  second: [Growth<F64>],
+  key: Text,
+  at: Int,
+) {
+  require every level: F64 {
+    one.joined_count(key, level) == other.joined_count(key, level)
+  }
+
+  require one.is_growth_so_far(key, first), other.is_growth_so_far(key, second)
+  require 0 <= at < min(first.size, second.size)
+  decreases at
+  claim first[at] == second[at]
+
+  if at > 0 { same_step(one, other, first, second, key, at - 1) }
+  prove size_after(first[..at]) == size_after(second[..at])
+  prove first[at].level == second[at].level
+  one.sizes_only_grow(key, first[at].level, second[at].level)
+  one.sizes_only_grow(key, second[at].level, first[at].level)
+}
