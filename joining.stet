@@ -99,6 +99,41 @@ pub proof fn ends_are_joined<K: Key + Owned, Level: Ordered + Owned>(
   if at < earlier.size { ends_are_joined(earlier, at, cut) }
 }
 
+// Whether no link at or below a level leads out of some keys.
+pub spec fn is_cut_off<K: Key + Owned, Level: Ordered + Owned>(
+  links: [Link<K, Level>],
+  island: [K],
+  cut: Level,
+) -> Bool {
+  every link in links {
+    if link.level <= cut { island.has(link.a) == island.has(link.b) }
+  }
+}
+
+// Nothing is joined but by a chain of links.
+pub proof fn islands_stay_apart<K: Key + Owned, Level: Ordered + Owned>(
+  links: [Link<K, Level>],
+  island: [K],
+  x: K,
+  y: K,
+  cut: Level,
+) {
+  require is_cut_off(links, island, cut)
+  decreases links.size
+  claim if joined(links, x, y, cut) { island.has(x) == island.has(y) }
+
+  if links.size > 0 {
+    earlier = links[..links.size - 1]
+    prove every p: K {
+      every q: K {
+        if joined(earlier, p, q, cut) { island.has(p) == island.has(q) }
+      }
+    } by {
+      islands_stay_apart(earlier, island, p, q, cut)
+    }
+  }
+}
+
 // Whether each of some links is among some others, perhaps the other way around.
 pub spec fn are_among<K: Key + Owned, Level: Ordered + Owned>(
   links: [Link<K, Level>],

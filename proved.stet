@@ -9,6 +9,22 @@ import ./thresholds { Groups, Growth, size_after }
 
 pub type Places = Groups<Text, F64>
 
+// These two don't mention `joined`, so they'd catch a slip in its definition.
+pub proof fn no_link_is_lost(groups: Places, at: Size, level: F64) {
+  require at < groups.links.size, groups.links[at].level <= level
+  claim groups.are_together(groups.links[at].a, groups.links[at].b, level)
+
+  joining.ends_are_joined(groups.links, at, level)
+}
+
+pub proof fn no_link_is_invented(groups: Places, island: [Text], a: Text, b: Text, level: F64) {
+  require level == level, joining.is_cut_off(groups.links, island, level)
+  require island.has(a), not island.has(b)
+  claim not groups.are_together(a, b, level)
+
+  joining.islands_stay_apart(groups.links, island, a, b, level)
+}
+
 pub proof fn together_stays_together(groups: Places, a: Text, b: Text, low: F64, high: F64) {
   require low <= high
   claim if groups.are_together(a, b, low) { groups.are_together(a, b, high) }
