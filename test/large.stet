@@ -71,8 +71,12 @@ fn check(shape: Shape, groups: Groups<Int, Int>, links: [Link]) {
     if not is_right { fail WrongAnswer { shape, level } }
     for key in 0..keys by 7 {
       root = plain.root(key)
+      other = (key + 1) % keys
+      is_together = plain.root(other) == root
       if groups.group_size(key, level) != plain.sizes[root]
-          or not groups.are_together(key, root, level) {
+          or not groups.are_together(key, root, level)
+          or groups.are_together(key, other, level) != is_together
+          or (groups.meeting(key, other) is :at(met) and met <= level) != is_together {
         fail WrongAnswer { shape, level }
       }
     }
