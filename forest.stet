@@ -357,6 +357,7 @@ fn Forest.record_sizes_from(edit self, node: Size) {
 
   var at = node
   while @nodes[at].edge?.parent is some(parent) {
+    // Only the sizes on the rest of the path are still stale.
     invariant @is_linked() and @is_sized_off_paths(at, at) and at < @size()
     decreases headroom(@nodes, at)
 

@@ -258,7 +258,6 @@ pub proof fn merges_leave_the_groups<K: Key + Ordered + Copy + Owned, Level: Ord
     a = lowest_joined(earlier, link.a, cut)
     b = lowest_joined(earlier, link.b, cut)
     higher = if a < b { b } else { a }
-    prove keys.has(a) and keys.has(b)
     if link.level <= cut and a != b {
       if keys.find_where(key => key == higher) is some(at) {
         count_differs_at(

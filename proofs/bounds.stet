@@ -110,7 +110,6 @@ proof fn enters_by_this_child<Level: Ordered + Copy + Owned>(
   if nodes[start].edge is some(edge) {
     enters_by_this_child(nodes, edge.parent, node, key)
     enters_by_a_child(nodes, edge.parent, key.1)
-    enters_by_a_child(nodes, edge.parent, node)
   }
 }
 
@@ -141,13 +140,13 @@ proof fn Forest.total_is_nearly_right(self, a: Int, b: Int, node: Int) {
       children.weight_of(key) <= all.count(i => entry(@nodes, i, node) is some(its) and its == key)
     }
   } by {
+    // This child is on neither path, so its size is right.
     enters_by_this_child(@nodes, a, node, key)
     enters_by_this_child(@nodes, b, node, key)
     enters_by_a_child(@nodes, a, key.1)
     enters_by_a_child(@nodes, b, key.1)
     @total_is_nearly_right(a, b, key.1)
     equal_keys(children, key)
-    subtree_of_child(@nodes, node, key)
   }
 
   children.total_is_covered(@nodes.size, i => entry(@nodes, i, node), first, second)
@@ -165,24 +164,6 @@ proof fn Forest.total_is_nearly_right(self, a: Int, b: Int, node: Int) {
   )
   prove all.count(i => entry(@nodes, i, node) is some(key) and children.weight_of(key) > 0)
     <= all.count(i => entry(@nodes, i, node) is not none)
-}
-
-proof fn subtree_of_child<Level: Ordered + Copy + Owned>(
-  nodes: [Node<Level>],
-  node: Int,
-  key: (Level, Size),
-) {
-  require is_ranked(nodes), has_edge(nodes, key.1, node, key.0)
-
-  spec all = range_list(0, nodes.size)
-  claim all.count(i => entry(nodes, i, node) is some(its) and its == key)
-    == subtree_size(nodes, key.1)
-
-  prove every i in all {
-    (entry(nodes, i, node) is some(its) and its == key) == is_on_path(nodes, i, key.1)
-  } by {
-    enters_by_this_child(nodes, i, node, key)
-  }
 }
 
 // A node's size is at most the forest's, and no list of children is anywhere near overflowing.

@@ -541,8 +541,6 @@ proof fn few_members<Level: Ordered + Owned>(
   require 0 <= leader < nodes.size, is_expanded(nodes, leader, level, done, members)
   claim members.size <= nodes.size
 
-  prove every member in members { members.count_of(member) == 1 and member < nodes.size }
-
   once_is_distinct(members)
   pigeonhole_in_range(members, member => member, 0, nodes.size)
 }

@@ -77,8 +77,6 @@ proof fn same_sizes(one: Places, other: Places, key: Text) {
       each => joined(other.links, key, each, level),
     )
   }
-
-  prove is_permutation(one.key_list(), other.key_list())
 }
 
 proof fn same_group(
@@ -111,6 +109,7 @@ proof fn same_groups(
     is_listed_by_both(one, other, group, second, level)
   }
 
+  // The same goes the other way around.
   prove every group in second { first.has(group) } by {
     is_listed_by_both(other, one, group, first, level)
   }
@@ -159,12 +158,6 @@ proof fn same_growth(
   prove every at in 0..min(first.size, second.size) { first[at] == second[at] } by {
     same_step(one, other, first, second, key, at)
   }
-
-  if first.size < second.size {
-    prove size_after(second[..first.size]) == size_after(first) < second[first.size].size
-  } else if second.size < first.size {
-    prove size_after(first[..second.size]) == size_after(second) < first[second.size].size
-  }
 }
 
 proof fn same_step(
@@ -186,7 +179,8 @@ proof fn same_step(
 
   if at > 0 { same_step(one, other, first, second, key, at - 1) }
   prove size_after(first[..at]) == size_after(second[..at])
-  prove first[at].level == second[at].level
+
+  // The two levels are equal, though one may be 0.0 and the other -0.0.
   one.sizes_only_grow(key, first[at].level, second[at].level)
   one.sizes_only_grow(key, second[at].level, first[at].level)
 }

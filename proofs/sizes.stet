@@ -313,8 +313,6 @@ proof fn Forest.outgrows(self, at: Int, size: Int, reached: (Level, Size)?) {
         @size_is_recorded(at, key.0)
         @groups_only_grow(at, at, key.0, level)
       }
-    } else {
-      @size_is_recorded(at, level)
     }
   }
 }

@@ -73,9 +73,6 @@ internal proof fn Groups.first_is_lowest(self, group: [K], key: K, level: Level)
   lowest = lowest_joined(@links, group[0], level)
   joining.lowest_stands_for_its_group(@links, group[0], key, level)
   joining.lowest_stands_for_its_group(@links, group[0], lowest, level)
-  prove group.count_of(key) > 0
-  prove group.count_of(lowest) > 0
-  prove every i in 0..group.size { group[0] <= group[i] }
 }
 
 proof fn Groups.listed_groups_are_counted(self, groups: [List<K>], level: Level) {
