@@ -97,6 +97,7 @@ internal fn Tally.put(edit self, key: K, weight: Size) {
 
   claim @is_valid() and @is_changed(old self, key, weight - (old self).weight_of(key))
   claim -1 <= @height() - (old self).height() <= 1
+  claim @height() <= 113 by { stays_shallow(self) }
 
   edit branch = @root else {
     if weight > 0 {

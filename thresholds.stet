@@ -71,9 +71,19 @@ pub fn Groups.new(seed: u64 = 0) -> Groups<K, Level> {
   Groups { keys: Map(), forest: Forest.new(seed), links: proof_only([]) }
 }
 
-pub fn Groups.key_count(self) -> Size { @keys.size }
+pub fn Groups.key_count(self) -> Size {
+  claim never panics
+  claim terminates
 
-pub fn Groups.has(self, key: K) -> Bool { @keys.has(key) }
+  @keys.size
+}
+
+pub fn Groups.has(self, key: K) -> Bool {
+  claim never panics
+  claim terminates
+
+  @keys.has(key)
+}
 
 // Adds a key that's alone until it's linked. If the key is already there, this does nothing.
 pub fn Groups.add(edit self, key: K) {

@@ -164,7 +164,7 @@ proof fn count_in_three(
 
 // No call recurses deeper than the tree is high, and that's at most about twice the logarithm of
 // its total.
-internal proof fn stays_shallow<K: Ordered + Copy + Owned>(tally: Tally<K>) {
+proof fn stays_shallow<K: Ordered + Copy + Owned>(tally: Tally<K>) {
   require tally.is_valid()
   claim 1 << (tally.height() / 2) <= tally.total() + 1
   claim tally.height() <= 113
