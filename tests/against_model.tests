@@ -27,6 +27,8 @@ const pairs: List<(Int, F64)> = [
   (-1, 0.0),
 ]
 
+const lists: List<List<F64>> = [[], [0.0], [-0.0], [0.0, -1.0], [1.0], [0.0, nan], [-1.0]]
+
 test "after each step, every answer is the model's" (steps: Steps, seed: u64) {
   compare_each_step(steps, seed, numbers, int_levels)
 }
@@ -40,6 +42,7 @@ test "so it is for text keys and float levels, with both zeros, infinities and N
 
 test "so it is for levels that hold a float" (steps: Steps, seed: u64) {
   compare_each_step(steps, seed, names, pairs)
+  compare_each_step(steps, seed, numbers, lists)
 }
 
 test "any order of the same links gives the same answers, with or without the redundant ones" (
