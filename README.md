@@ -47,17 +47,24 @@ The forest stays shallow because its nodes are ranked at random. If your links c
 ## What's proved
 For any links, in any order:
 - Two keys are together at a level exactly when joining all the links at or below it puts them together. `meeting` gives the lowest such level.
-- `group` lists exactly those keys, once each and sorted. `all_groups` lists each such group once. `group_size` is their number, and `growth` has every level at which that changes.
-- `group_count` is the number of keys, less one for each link that makes two groups one. `cutoff` gives the lowest level for a count, and says that a count is skipped or out of reach only when it is.
-- Keys that are together at one level are together at every higher one.
-- The same keys and links give the same answers from `are_together` and `meeting`, whatever their order and the seed.
+- `group` lists exactly those keys, once each and sorted. `group_size` is their number, and `growth` has every level at which that changes.
+- `all_groups` lists each such group once, in the order of their first keys. `group_count` is the number that it lists.
+- `cutoff` gives the lowest level that has a count of groups, and says that a count is skipped or out of reach only when it is.
 - A link that's called redundant changes nothing, and any other changes an answer. A link is refused only for NaN, and then changes nothing.
+- Every call ends, and none panics, unless it runs out of memory or stack. The only recursions go down balanced trees, which are never more than 113 levels high.
 
-The proofs are checked for Text keys with F64 levels and, apart from the two about higher levels and arrival order, for dates and Ints. They cover the calls that return.
+Those are checked for Text keys with F64, Date and `(Int, F64)` levels, and for Int keys with Int levels. These laws, in proved.stet, are checked for Text keys with F64 levels:
+- A link's keys are together from its level up, and keys are apart unless a chain of links at or below the level connects them.
+- Keys that are together at one level are together at every higher one, and the number of groups never rises with the level.
+- The same keys and links give equal answers to every question, whatever their order and the seed. Equal means `==`, so one answer may say 0.0 where the other says -0.0. What `link` itself returns does depend on the links before it.
+
+### In your program
+`stet add` reports 4 calls of `panic`, 31 unproved guards and 8 loops that may not terminate, because it counts them without the package's claims. For the types above, the claims rule out all but running out of stack. The guards stay in your build, so for other types, indexes and sums are checked at run time.
+
+A program with no claims about the package needs none of its proofs. If your claims rely on it, `stet prove` repeats the proofs for your types, which takes some tens of seconds. That has also passed for levels of `Duration`, `F32`, `Text` and `(F64, Int)`. It fails for levels that are lists, so those are only tested.
 
 ## What's only tested
-- That every call returns, without a panic. Indexes and sums are checked at run time where they aren't proved.
-- That arrival order doesn't change the other calls' answers, that `all_groups` puts its groups in order, and that it lists `group_count` of them.
-- That the trees stay shallow, which is what makes the calls fast.
+- That the forest stays shallow, which rests on its random ranks and is what makes the calls fast. Times are only measured.
+- That a program can add the package and release it with unusual types, or prove its own claims from the package's (test/importers.sh).
 
-Every call is also compared with a model that keeps all the links and starts over for each question, on generated links with ties, repeats and cycles. Inputs of 100,000 keys are compared with an ordinary union-find.
+Every call is also compared with a model that keeps all the links and starts over for each question, on generated links with ties, repeats and cycles. Those have Int and Text keys, and levels that are Ints, floats, pairs or lists, with both zeros, infinities and NaN. Inputs of 100,000 keys are compared with an ordinary union-find.
