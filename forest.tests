@@ -1,4 +1,5 @@
 import random
+import splitmix
 
 // The answers are compared with a model in tests/. These tests are about the shape that they, and
 // the speed, rely on.
@@ -11,6 +12,18 @@ fn forest_of(size: Size, links: [(Int, Int, Int)], seed: u64) -> Forest<Int> {
   }
 
   forest
+}
+
+// The number of edges on the longest path.
+fn depth_of(forest: Forest<Int>) -> Int {
+  var deepest = 0
+  for start in 0..forest.nodes.size {
+    var at = start, depth = 0
+    while forest.nodes[at].edge is some(edge) { (at, depth) = (edge.parent, depth + 1) }
+    deepest = max(deepest, depth)
+  }
+
+  deepest
 }
 
 test "levels rise along each path, and each recorded size is right" (seed: u64, spread: u8) {
@@ -37,9 +50,20 @@ test "levels rise along each path, and each recorded size is right" (seed: u64, 
 test "a long chain makes a shallow forest, whether its levels rise, fall or tie" {
   slope = each(1, -1, 0)
   forest = forest_of(2000, List.filled_by(1999, i => (i, i + 1, slope * i)), 0)
-  for start in 0..2000 {
-    var at = start, depth = 0
-    while forest.nodes[at].edge is some(edge) { (at, depth) = (edge.parent, depth + 1) }
-    expect depth <= 20
+  expect depth_of(forest) <= 20
+}
+
+// Each cell has a random height, and joins its neighbors once the level covers them both.
+test "a grid whose heights come from SplitMix makes a shallow forest" {
+  side = 45
+  var state: u64 = 0, links = List<(Int, Int, Int)>()
+  heights = List.filled_by(side * side, _ => Int(splitmix.next(edit state) >> 1))
+  for cell, height in heights {
+    if cell % side > 0 { links.push((cell, cell - 1, max(height, heights[cell - 1]))) }
+    if cell >= side {
+      links.push((cell, cell - side, max(height, heights[cell - side])))
+    }
   }
+
+  expect depth_of(forest_of(side * side, links, 0)) <= 20
 }
