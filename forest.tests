@@ -67,3 +67,33 @@ test "a grid whose heights come from SplitMix makes a shallow forest" {
 
   expect depth_of(forest_of(side * side, links, 0)) <= 20
 }
+
+// The usual ways for a program to get one random number for each key from a seed.
+type Source = split_mix | mixed_index | mixed_with_seed | rng | streams
+
+fn draw(source: Source, seed: u64, count: Size) -> List<u64> {
+  var state = seed, rng = random.new(seed)
+  List.filled_by(count, i => match source {
+    :split_mix => splitmix.next(edit state)
+    :mixed_index => splitmix.mix(seed +% u64(i))
+    :mixed_with_seed => splitmix.mix(seed ^ u64(i))
+    :rng => rng.next()
+    :streams => {
+      var stream = random.stream(seed, i)
+      stream.next()
+    }
+  })
+}
+
+// A program may use one seed for everything, so the ranks mustn't follow its own random numbers.
+// Here one group takes in the nodes in the order of those. With independent ranks, a path has about
+// 5 edges, and the odds that any has over 40 are below 1 in 10^18.
+test "the forest is shallow when its links come from the same seed as its ranks" (drawn: u64) {
+  seed = each(0, drawn)
+  numbers = draw(each(Source.all), each(seed, splitmix.mix(seed)), 300)
+  order = List.filled_by(300, node => node).sorted_by(node => numbers[node])
+  for nodes in [order, order.reversed()] {
+    links = List.filled_by(299, i => (nodes[i], nodes[i + 1], i))
+    expect depth_of(forest_of(300, links, seed)) <= 40
+  }
+}
