@@ -16,6 +16,10 @@ part proofs/forest, proofs/sizes, proofs/bounds
 import splitmix
 import ./tally { Tally, equal_keys }
 
+// This arbitrary number keeps the ranks apart from what a program gets from SplitMix with the same
+// seed. Levels that rose with the ranks would make a path as long as its group is large.
+const rank_salt: u64 = 0x6f1d_c4a3_52e9_b87b
+
 type Edge<Level: Owned> { parent: Size, level: Level }
 type Node<Level: Owned> { rank: u64, edge: Edge<Level>? }
 
@@ -32,7 +36,7 @@ internal fn Forest.new(seed: u64) -> Forest<Level> {
   claim result.is_valid() and result.size() == 0
   claim every level: Level { result.merges_up_to(level) == 0 }
 
-  Forest { random_state: seed, nodes: [], children: [], merges: Tally() }
+  Forest { random_state: seed ^ rank_salt, nodes: [], children: [], merges: Tally() }
 }
 
 // Adds a node that's alone at every level. Nodes are numbered from 0.
