@@ -87,6 +87,18 @@ test "NaN is refused, and adds no key" {
   expect groups.group_count(nan) fails UnorderedLevel {}
 }
 
+// Which key leads each of 64 pairs. It follows from the ranks, and no answer shows it.
+fn leaders_with(seed: u64) -> List<Size?> {
+  var groups = Groups<Int, Int>.new(seed)
+  for pair in 0..64 { _ = groups.link(2 * pair, 2 * pair + 1, 0) }
+  List.filled_by(64, pair => groups.leader(2 * pair, 0))
+}
+
+// Otherwise a secret seed would be no defense against links that are chosen to be slow.
+test "every bit of the seed changes the ranks" {
+  expect leaders_with(u64(1) << each(0..64)) != leaders_with(0)
+}
+
 fn date(text: Str) -> time.Date { time.Date.parse(text) else panic("not a date") }
 
 test "levels can be dates" {
