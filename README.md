@@ -45,18 +45,16 @@ With a million keys, a link takes up to about 6 microseconds on average, and `me
 The forest stays shallow because its nodes are ranked at random. If your links come from someone who might want to slow you down, give `Groups.new` a secret seed. It changes no answer.
 
 ## What's proved
-For any links, in any order:
+These are proved for Text keys with Int, F64, Date or `(Int, F64)` levels, and for Int keys with Int levels. For any links, in any order:
 - Two keys are together at a level exactly when joining all the links at or below it puts them together. `meeting` gives the lowest such level.
 - `group` lists exactly those keys, once each and sorted. `group_size` is their number, and `growth` has every level at which that changes.
 - `all_groups` lists each such group once, in the order of their first keys. `group_count` is the number that it lists.
 - `cutoff` gives the lowest level that has a count of groups, and says that a count is skipped or out of reach only when it is.
 - A link that's called redundant changes nothing, and any other changes an answer. A link is refused only for NaN, and then changes nothing.
-- Every call ends, and none panics, unless it runs out of memory or stack. The only recursions go down balanced trees, which are never more than 113 levels high.
-
-Those are checked for Text keys with F64, Date and `(Int, F64)` levels, and for Int keys with Int levels. These laws, in proved.stet, are checked for Text keys with F64 levels:
 - A link's keys are together from its level up, and keys are apart unless a chain of links at or below the level connects them.
 - Keys that are together at one level are together at every higher one, and the number of groups never rises with the level.
 - The same keys and links give equal answers to every question, whatever their order and the seed. Equal means `==`, so one answer may say 0.0 where the other says -0.0. What `link` itself returns does depend on the links before it.
+- Every call ends, and none panics, unless it runs out of memory or stack. The only recursions go down balanced trees, which are never more than 113 levels high.
 
 ### In your program
 `stet add` reports 4 calls of `panic`, 31 unproved guards and 8 loops that may not terminate, because it counts them without the package's claims. For the types above, the claims rule out all but running out of stack. The guards stay in your build, so for other types, indexes and sums are checked at run time.

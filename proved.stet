@@ -1,5 +1,5 @@
 // Laws that compare several calls. This file is only here for its proofs, which are checked for
-// text keys with float levels.
+// the types at its end.
 
 part proofs/order
 
@@ -7,17 +7,25 @@ import time
 import ./joining { joined, lowest_joined }
 import ./thresholds { Groups, Growth, size_after }
 
-pub type Places = Groups<Text, F64>
-
 // These two don't mention `joined`, so they'd catch a slip in its definition.
-pub proof fn no_link_is_lost(groups: Places, at: Size, level: F64) {
-  require at < groups.links.size, groups.links[at].level <= level
+pub proof fn no_link_is_lost<K: Key + Ordered + Copy + Owned, Level: Ordered + Copy + Owned>(
+  groups: Groups<K, Level>,
+  at: Size,
+  level: Level,
+) {
+  require at < groups.links.size, groups.links[at].level <= level, level == level
   claim groups.are_together(groups.links[at].a, groups.links[at].b, level)
 
   joining.ends_are_joined(groups.links, at, level)
 }
 
-pub proof fn no_link_is_invented(groups: Places, island: [Text], a: Text, b: Text, level: F64) {
+pub proof fn no_link_is_invented<K: Key + Ordered + Copy + Owned, Level: Ordered + Copy + Owned>(
+  groups: Groups<K, Level>,
+  island: [K],
+  a: K,
+  b: K,
+  level: Level,
+) {
   require level == level, joining.is_cut_off(groups.links, island, level)
   require island.has(a), not island.has(b)
   claim not groups.are_together(a, b, level)
@@ -25,16 +33,24 @@ pub proof fn no_link_is_invented(groups: Places, island: [Text], a: Text, b: Tex
   joining.islands_stay_apart(groups.links, island, a, b, level)
 }
 
-pub proof fn together_stays_together(groups: Places, a: Text, b: Text, low: F64, high: F64) {
-  require low <= high
+pub proof fn together_stays_together<K: Key + Ordered + Copy + Owned, Level: Ordered + Copy + Owned>(
+  groups: Groups<K, Level>,
+  a: K,
+  b: K,
+  low: Level,
+  high: Level,
+) {
+  require low <= high, low == low, high == high
   claim if groups.are_together(a, b, low) { groups.are_together(a, b, high) }
 
   joining.higher_levels_join_more(groups.links, a, b, low, high)
 }
 
-pub proof fn counts_only_fall(groups: Places) {
-  claim every low: F64 {
-    every high: F64 {
+pub proof fn counts_only_fall<K: Key + Ordered + Copy + Owned, Level: Ordered + Copy + Owned>(
+  groups: Groups<K, Level>,
+) {
+  claim every low: Level {
+    every high: Level {
       if low <= high { groups.groups_left(high) <= groups.groups_left(low) }
     }
   } by {
@@ -42,14 +58,22 @@ pub proof fn counts_only_fall(groups: Places) {
   }
 }
 
-pub proof fn sizes_are_those_listed(groups: Places, key: Text, level: F64) {
+pub proof fn sizes_are_those_listed<K: Key + Ordered + Copy + Owned, Level: Ordered + Copy + Owned>(
+  groups: Groups<K, Level>,
+  key: K,
+  level: Level,
+) {
   require level == level
   claim groups.group_size(key, level) == groups.group(key, level)?.size
   claim groups.group_count(level) == groups.all_groups(level).size
 }
 
 // A cutoff's level lists the number of groups that it says, and every lower one lists too many.
-pub proof fn cutoffs_are_those_listed(groups: Places, count: Int, level: F64) {
+pub proof fn cutoffs_are_those_listed<K: Key + Ordered + Copy + Owned, Level: Ordered + Copy + Owned>(
+  groups: Groups<K, Level>,
+  count: Int,
+  level: Level,
+) {
   claim if groups.all_groups(level) returns listed {
     match groups.cutoff(count) {
       :at(lowest) => (listed.size > count) == (level < lowest)
@@ -66,19 +90,22 @@ pub proof fn cutoffs_are_those_listed(groups: Places, count: Int, level: F64) {
 }
 
 // The links may also be repeated or turned around, and the seeds may differ.
-pub spec fn differ_only_in_order(one: Places, other: Places) -> Bool {
-  (every key: Text { one.has(key) == other.has(key) })
+pub spec fn differ_only_in_order<K: Key + Ordered + Copy + Owned, Level: Ordered + Copy + Owned>(
+  one: Groups<K, Level>,
+  other: Groups<K, Level>,
+) -> Bool {
+  (every key: K { one.has(key) == other.has(key) })
     and joining.are_among(one.links, other.links)
     and joining.are_among(other.links, one.links)
 }
 
 // A level may be spelled 0.0 in one answer and -0.0 in the other.
-pub proof fn arrival_order_is_ignored(
-  one: Places,
-  other: Places,
-  a: Text,
-  b: Text,
-  level: F64,
+pub proof fn arrival_order_is_ignored<K: Key + Ordered + Copy + Owned, Level: Ordered + Copy + Owned>(
+  one: Groups<K, Level>,
+  other: Groups<K, Level>,
+  a: K,
+  b: K,
+  level: Level,
   count: Int,
 ) {
   require differ_only_in_order(one, other), level == level
@@ -93,10 +120,17 @@ pub proof fn arrival_order_is_ignored(
   same_counts(one, other)
   same_sizes(one, other, a)
   counts_only_fall(one)
+  if one.meeting(a, b) is :at(met) { prove joined(other.links, a, b, met) }
+  if other.meeting(a, b) is :at(met) { prove joined(one.links, a, b, met) }
 }
 
 // These calls return unless they run out of memory.
-pub proof fn arrival_order_is_ignored_in_lists(one: Places, other: Places, key: Text, level: F64) {
+pub proof fn arrival_order_is_ignored_in_lists<K: Key + Ordered + Copy + Owned, Level: Ordered + Copy + Owned>(
+  one: Groups<K, Level>,
+  other: Groups<K, Level>,
+  key: K,
+  level: Level,
+) {
   require differ_only_in_order(one, other)
   claim if one.group(key, level) returns first and other.group(key, level) returns second {
     first == second
@@ -123,8 +157,16 @@ pub proof fn arrival_order_is_ignored_in_lists(one: Places, other: Places, key: 
   }
 }
 
-// A generic function is proved only for the types that something calls it with. These have each one
-// proved for floats, dates and pairs, as it is for Ints.
+// A generic function is proved only for the types that something calls it with. These have each
+// call and each law proved for Ints, floats, dates and pairs.
+pub fn use_ints(seed: u64, a: Int, b: Int, level: Int, count: Int) {
+  call_everything(seed, a, b, level, count)
+}
+
+pub fn use_text_with_ints(seed: u64, a: Text, b: Text, level: Int, count: Int) {
+  call_everything(seed, a, b, level, count)
+}
+
 pub fn use_floats(seed: u64, a: Text, b: Text, level: F64, count: Int) {
   call_everything(seed, a, b, level, count)
 }
@@ -138,17 +180,44 @@ pub fn use_pairs(seed: u64, a: Text, b: Text, level: (Int, F64), count: Int) {
   call_everything(seed, a, b, level, count)
 }
 
-fn call_everything<Level: Ordered + Copy + Owned>(
+fn call_everything<K: Key + Ordered + Copy + Owned, Level: Ordered + Copy + Owned>(
   seed: u64,
-  a: Text,
-  b: Text,
+  a: K,
+  b: K,
   level: Level,
   count: Int,
 ) {
-  var groups = Groups<Text, Level>.new(seed)
+  var groups = Groups<K, Level>.new(seed)
   groups.add(a)
   _ = groups.link(a, b, level)
   _ = (groups.are_together(a, b, level), groups.meeting(a, b))
   _ = (groups.group(a, level), groups.group_size(a, level), groups.growth(a))
   _ = (groups.all_groups(level), groups.group_count(level), groups.cutoff(count))
+  proof use_every_law(groups, groups, [a], a, b, level)
+}
+
+// Naming a law here has it proved for the caller's types, and for all arguments, not just these.
+proof fn use_every_law<K: Key + Ordered + Copy + Owned, Level: Ordered + Copy + Owned>(
+  one: Groups<K, Level>,
+  other: Groups<K, Level>,
+  island: [K],
+  a: K,
+  b: K,
+  level: Level,
+) {
+  require level == level
+
+  if one.links.size > 0 and one.links[0].level <= level { no_link_is_lost(one, 0, level) }
+  if joining.is_cut_off(one.links, island, level) and island.has(a) and not island.has(b) {
+    no_link_is_invented(one, island, a, b, level)
+  }
+
+  together_stays_together(one, a, b, level, level)
+  counts_only_fall(one)
+  sizes_are_those_listed(one, a, level)
+  cutoffs_are_those_listed(one, 1, level)
+  if differ_only_in_order(one, other) {
+    arrival_order_is_ignored(one, other, a, b, level, 1)
+    arrival_order_is_ignored_in_lists(one, other, a, level)
+  }
 }

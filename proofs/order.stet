@@ -2,23 +2,29 @@ part of proved
 
 // Each call's claims leave room for just one answer, and depend only on which keys are joined.
 
-spec fn join_alike(one: Places, other: Places) -> Bool {
-  (every key: Text { one.has(key) == other.has(key) }) and every x: Text {
-    every y: Text {
-      every cut: F64 {
+spec fn join_alike<K: Key + Ordered + Copy + Owned, Level: Ordered + Copy + Owned>(
+  one: Groups<K, Level>,
+  other: Groups<K, Level>,
+) -> Bool {
+  (every key: K { one.has(key) == other.has(key) }) and every x: K {
+    every y: K {
+      every cut: Level {
         joined(one.links, x, y, cut) == joined(other.links, x, y, cut)
       }
     }
   }
 }
 
-proof fn same_joins(one: Places, other: Places) {
+proof fn same_joins<K: Key + Ordered + Copy + Owned, Level: Ordered + Copy + Owned>(
+  one: Groups<K, Level>,
+  other: Groups<K, Level>,
+) {
   require differ_only_in_order(one, other)
   claim join_alike(one, other)
 
-  prove every x: Text {
-    every y: Text {
-      every cut: F64 {
+  prove every x: K {
+    every y: K {
+      every cut: Level {
         joined(one.links, x, y, cut) == joined(other.links, x, y, cut)
       }
     }
@@ -29,7 +35,12 @@ proof fn same_joins(one: Places, other: Places) {
   }
 }
 
-proof fn same_lowest(one: Places, other: Places, key: Text, level: F64) {
+proof fn same_lowest<K: Key + Ordered + Copy + Owned, Level: Ordered + Copy + Owned>(
+  one: Groups<K, Level>,
+  other: Groups<K, Level>,
+  key: K,
+  level: Level,
+) {
   require join_alike(one, other)
 
   spec first = lowest_joined(one.links, key, level)
@@ -44,10 +55,13 @@ proof fn same_lowest(one: Places, other: Places, key: Text, level: F64) {
   joining.lowest_stands_for_its_group(other.links, first, key, level)
 }
 
-proof fn same_counts(one: Places, other: Places) {
+proof fn same_counts<K: Key + Ordered + Copy + Owned, Level: Ordered + Copy + Owned>(
+  one: Groups<K, Level>,
+  other: Groups<K, Level>,
+) {
   require join_alike(one, other)
   claim one.key_count() == other.key_count()
-  claim every level: F64 { one.groups_left(level) == other.groups_left(level) } by {
+  claim every level: Level { one.groups_left(level) == other.groups_left(level) } by {
     keys = one.key_list()
     joining.merges_leave_the_groups(one.links, keys, level)
     joining.merges_leave_the_groups(other.links, keys, level)
@@ -61,9 +75,13 @@ proof fn same_counts(one: Places, other: Places) {
   permutation_size(one.key_list(), other.key_list())
 }
 
-proof fn same_sizes(one: Places, other: Places, key: Text) {
+proof fn same_sizes<K: Key + Ordered + Copy + Owned, Level: Ordered + Copy + Owned>(
+  one: Groups<K, Level>,
+  other: Groups<K, Level>,
+  key: K,
+) {
   require join_alike(one, other)
-  claim every level: F64 {
+  claim every level: Level {
     one.joined_count(key, level) == other.joined_count(key, level)
   } by {
     permutation_filter(
@@ -79,13 +97,13 @@ proof fn same_sizes(one: Places, other: Places, key: Text) {
   }
 }
 
-proof fn same_group(
-  one: Places,
-  other: Places,
-  first: [Text],
-  second: [Text],
-  key: Text,
-  level: F64,
+proof fn same_group<K: Key + Ordered + Copy + Owned, Level: Ordered + Copy + Owned>(
+  one: Groups<K, Level>,
+  other: Groups<K, Level>,
+  first: [K],
+  second: [K],
+  key: K,
+  level: Level,
 ) {
   require join_alike(one, other)
   require one.is_group_of(first, key, level), other.is_group_of(second, key, level)
@@ -94,12 +112,12 @@ proof fn same_group(
   permutation_sorted(first, second, (x, y) => x < y)
 }
 
-proof fn same_groups(
-  one: Places,
-  other: Places,
-  first: [List<Text>],
-  second: [List<Text>],
-  level: F64,
+proof fn same_groups<K: Key + Ordered + Copy + Owned, Level: Ordered + Copy + Owned>(
+  one: Groups<K, Level>,
+  other: Groups<K, Level>,
+  first: [List<K>],
+  second: [List<K>],
+  level: Level,
 ) {
   require join_alike(one, other)
   require one.are_all_groups(first, level), other.are_all_groups(second, level)
@@ -117,12 +135,12 @@ proof fn same_groups(
   same_members_sorted(first, second, (x, y) => x.size > 0 and y.size > 0 and x[0] < y[0])
 }
 
-proof fn is_listed_by_both(
-  one: Places,
-  other: Places,
-  group: List<Text>,
-  groups: [List<Text>],
-  level: F64,
+proof fn is_listed_by_both<K: Key + Ordered + Copy + Owned, Level: Ordered + Copy + Owned>(
+  one: Groups<K, Level>,
+  other: Groups<K, Level>,
+  group: List<K>,
+  groups: [List<K>],
+  level: Level,
 ) {
   require join_alike(one, other), other.are_all_groups(groups, level)
   require group.size > 0, one.has(group[0]), one.is_group_of(group, group[0], level)
@@ -136,19 +154,23 @@ proof fn is_listed_by_both(
   }
 }
 
-spec fn is_whole_growth(groups: Places, key: Text, steps: [Growth<F64>]) -> Bool {
+spec fn is_whole_growth<K: Key + Ordered + Copy + Owned, Level: Ordered + Copy + Owned>(
+  groups: Groups<K, Level>,
+  key: K,
+  steps: [Growth<Level>],
+) -> Bool {
   groups.is_growth_so_far(key, steps)
-    and every level: F64 { groups.joined_count(key, level) <= size_after(steps) }
+    and every level: Level { groups.joined_count(key, level) <= size_after(steps) }
 }
 
-proof fn same_growth(
-  one: Places,
-  other: Places,
-  first: [Growth<F64>],
-  second: [Growth<F64>],
-  key: Text,
+proof fn same_growth<K: Key + Ordered + Copy + Owned, Level: Ordered + Copy + Owned>(
+  one: Groups<K, Level>,
+  other: Groups<K, Level>,
+  first: [Growth<Level>],
+  second: [Growth<Level>],
+  key: K,
 ) {
-  require every level: F64 {
+  require every level: Level {
     one.joined_count(key, level) == other.joined_count(key, level)
   }
 
@@ -160,15 +182,15 @@ proof fn same_growth(
   }
 }
 
-proof fn same_step(
-  one: Places,
-  other: Places,
-  first: [Growth<F64>],
-  second: [Growth<F64>],
-  key: Text,
+proof fn same_step<K: Key + Ordered + Copy + Owned, Level: Ordered + Copy + Owned>(
+  one: Groups<K, Level>,
+  other: Groups<K, Level>,
+  first: [Growth<Level>],
+  second: [Growth<Level>],
+  key: K,
   at: Int,
 ) {
-  require every level: F64 {
+  require every level: Level {
     one.joined_count(key, level) == other.joined_count(key, level)
   }
 
