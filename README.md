@@ -40,7 +40,7 @@ A key that was never added is in no group, so `group`, `group_size` and `growth`
 ## Speed
 The groups are kept as a forest with one node for each key, in which a lower link is spliced by zipping two paths together. Links aren't stored, so memory depends only on the number of keys.
 
-With a million keys, a link takes up to about 6 microseconds on average, and `meeting`, `group_size` and `cutoff` up to about 2. One link may take much longer, if it moves a large group. A call that returns a list also takes time to fill and sort it. To measure these, build test/large.stet and run it with a number of keys.
+With a million keys, a link takes about 7 microseconds on average if they come in random order, and about 14 if each is lower than all before it. `meeting`, `group_size` and `cutoff` take up to about 2. One link may take much longer, if it moves a large group. A call that returns a list also takes time to fill and sort it. To measure these, build test/large.stet and run it with a number of keys.
 
 The forest stays shallow because its nodes are ranked at random. If your links come from someone who might want to slow you down, give `Groups.new` a secret seed. It changes no answer.
 

@@ -3,7 +3,7 @@
 import random
 import thresholds { Groups, UnorderedLevel }
 
-type Shape = random | ties | rising_chain | falling_chain | star | two_stars
+type Shape = random | ties | falling | rising_chain | falling_chain | star | two_stars
 data Link { a: Int, b: Int, level: Int }
 
 fn links_for(shape: Shape, keys: Size) -> List<Link> {
@@ -11,6 +11,9 @@ fn links_for(shape: Shape, keys: Size) -> List<Link> {
   match shape {
     :random => List.filled_by(4 * keys, _ => random_link(edit rng, keys, 1_000_000_000))
     :ties => List.filled_by(4 * keys, _ => random_link(edit rng, keys, 10))
+    // Each link is lower than all before it, so hardly any is redundant.
+    :falling =>
+      List.filled_by(4 * keys, i => Link { a: rng.below(keys), b: rng.below(keys), level: -i })
     :rising_chain => List.filled_by(keys - 1, i => Link { a: i, b: i + 1, level: i })
     :falling_chain => List.filled_by(keys - 1, i => Link { a: i, b: i + 1, level: -i })
     :star => List.filled_by(keys - 1, i => Link { a: 0, b: i + 1, level: rng.below(keys) })
