@@ -267,12 +267,6 @@ pub proof fn merges_leave_the_groups<K: Key + Ordered + Copy + Owned, Level: Ord
           key => lowest_joined(earlier, key, cut) == key,
         )
       }
-    } else {
-      count_same(
-        keys,
-        key => lowest_joined(links, key, cut) == key,
-        key => lowest_joined(earlier, key, cut) == key,
-      )
     }
   }
 }

@@ -193,6 +193,8 @@ fn call_everything<K: Key + Ordered + Copy + Owned, Level: Ordered + Copy + Owne
   _ = (groups.are_together(a, b, level), groups.meeting(a, b))
   _ = (groups.group(a, level), groups.group_size(a, level), groups.growth(a))
   _ = (groups.all_groups(level), groups.group_count(level), groups.cutoff(count))
+
+  // No proof needs this step, but without it the laws wouldn't be proved for these types.
   proof use_every_law(groups, groups, [a], a, b, level)
 }
 
@@ -205,19 +207,20 @@ proof fn use_every_law<K: Key + Ordered + Copy + Owned, Level: Ordered + Copy + 
   b: K,
   level: Level,
 ) {
-  require level == level
+  // This comment keeps `stet prove --prune` from removing the block.
+  if level == level {
+    if one.links.size > 0 and one.links[0].level <= level { no_link_is_lost(one, 0, level) }
+    if joining.is_cut_off(one.links, island, level) and island.has(a) and not island.has(b) {
+      no_link_is_invented(one, island, a, b, level)
+    }
 
-  if one.links.size > 0 and one.links[0].level <= level { no_link_is_lost(one, 0, level) }
-  if joining.is_cut_off(one.links, island, level) and island.has(a) and not island.has(b) {
-    no_link_is_invented(one, island, a, b, level)
-  }
-
-  together_stays_together(one, a, b, level, level)
-  counts_only_fall(one)
-  sizes_are_those_listed(one, a, level)
-  cutoffs_are_those_listed(one, 1, level)
-  if differ_only_in_order(one, other) {
-    arrival_order_is_ignored(one, other, a, b, level, 1)
-    arrival_order_is_ignored_in_lists(one, other, a, level)
+    together_stays_together(one, a, b, level, level)
+    counts_only_fall(one)
+    sizes_are_those_listed(one, a, level)
+    cutoffs_are_those_listed(one, 1, level)
+    if differ_only_in_order(one, other) {
+      arrival_order_is_ignored(one, other, a, b, level, 1)
+      arrival_order_is_ignored_in_lists(one, other, a, level)
+    }
   }
 }

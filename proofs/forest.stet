@@ -541,13 +541,7 @@ proof fn few_members<Level: Ordered + Owned>(
   require 0 <= leader < nodes.size, is_expanded(nodes, leader, level, done, members)
   claim members.size <= nodes.size
 
-  once_is_distinct(members)
   pigeonhole_in_range(members, member => member, 0, nodes.size)
-}
-
-proof fn once_is_distinct(members: [Size]) {
-  require every member: Size { members.count_of(member) <= 1 }
-  claim members.all_distinct(member => member)
 }
 
 proof fn expand_one<Level: Ordered + Owned>(

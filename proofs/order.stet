@@ -200,7 +200,6 @@ proof fn same_step<K: Key + Ordered + Copy + Owned, Level: Ordered + Copy + Owne
   claim first[at] == second[at]
 
   if at > 0 { same_step(one, other, first, second, key, at - 1) }
-  prove size_after(first[..at]) == size_after(second[..at])
 
   // The two levels are equal, though one may be 0.0 and the other -0.0.
   one.sizes_only_grow(key, first[at].level, second[at].level)
