@@ -5,7 +5,7 @@
 
 pub module
 
-part proofs/thresholds
+part strays, proofs/thresholds
 
 import ./forest { Forest }
 import ./joining { joined, lowest_joined, merge_count }

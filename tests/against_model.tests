@@ -1,6 +1,7 @@
 import random
 import thresholds { Cutoff, Groups, Growth, Meeting, Outcome, UnorderedLevel }
 import ./model { Link, Model, share_a_group }
+import ./strays_model { expect_same_strays }
 
 // A step picks its keys and its level from two short lists, so most runs have cycles, repeats and
 // ties. Each list has one more item, which no step picks but the questions ask about.
@@ -169,6 +170,8 @@ fn expect_same_answers<K: Key + Ordered + Copy + Owned, Level: Ordered + Copy + 
   for count in -1..=keys.size {
     expect groups.cutoff(count) == cutoff_in(layers, model.keys.size, count)
   }
+
+  for least_size in 0..=model.keys.size + 1 { expect_same_strays(groups, layers, least_size) }
 
   for a in keys {
     expect groups.has(a) == model.keys.has(a)

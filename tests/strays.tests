@@ -1,0 +1,53 @@
+import thresholds { Groups, UnorderedLevel }
+
+const links: List<(Text, Text, Int)> = [
+  ("a", "b", 1),
+  ("c", "d", 2),
+  ("e", "f", 2),
+  ("b", "c", 3),
+  ("g", "h", 3),
+  ("d", "e", 5),
+  ("h", "i", 6),
+  ("a", "i", 8),
+]
+
+// The keys a to j, of which j has no link. Each test tries several forests and both orders.
+fn letters() -> Groups<Text, Int> {
+  var groups = Groups<Text, Int>.new(u64(each(0..4)))
+  groups.add("j")
+  for (a, b, level) in each(links, links.reversed()) { _ = groups.link(a, b, level) }
+  groups
+}
+
+test "the least size parts the keys into large groups and strays" {
+  groups = letters()
+  expect groups.large_groups(3, 2) == [["a", "b", "c", "d"], ["e", "f"], ["g", "h"]]
+  expect groups.strays(3, 2) == ["i", "j"]
+  expect groups.large_groups(3, 4) == [["a", "b", "c", "d"]]
+  expect groups.strays(3, 4) == ["e", "f", "g", "h", "i", "j"]
+
+  too_many = each(5, Int.max_value())
+  expect groups.large_groups(3, too_many) == []
+  expect groups.strays(3, too_many) == ["a", "b", "c", "d", "e", "f", "g", "h", "i", "j"]
+}
+
+test "with a least size of 1 or less, every group is large" {
+  groups = letters()
+  least_size = each(1, 0, -4, Int.min_value())
+  expect groups.large_groups(2, least_size) == groups.all_groups(2)
+  expect groups.large_groups(2, least_size).size == 7 and groups.strays(2, least_size) == []
+}
+
+test "with no keys, there are no large groups and no strays" {
+  groups = Groups<Text, F64>.new()
+  expect groups.large_groups(0.0, 2) == [] and groups.strays(0.0, 2) == []
+}
+
+test "a question about strays is refused at NaN, even if the least size settles it" {
+  var groups = Groups<Text, F64>.new()
+  if each(false, true) { _ = groups.link("x", "y", 1.0) }
+  nan = 0.0 / 0.0
+  least_size = each(0, 2, 3)
+  expect groups.large_groups(nan, least_size) fails UnorderedLevel {}
+  expect groups.strays(nan, least_size) fails UnorderedLevel {}
+}
