@@ -71,6 +71,13 @@ internal fn Forest.leader(self, node: Size, level: Level) -> Size {
   at
 }
 
+internal fn Forest.is_leader(self, node: Size, level: Level) -> Bool {
+  proved require is_ranked(@nodes), node < @size(), level == level
+  claim result == (@leader_of(node, level) == node)
+
+  @nodes[node].edge is not some(edge) or level < edge.level
+}
+
 // Returns the lowest level at which two different nodes are together, if there is one.
 internal fn Forest.meeting_level(self, a: Size, b: Size) -> Level? {
   proved require @is_valid(), a < @size(), b < @size(), a != b

@@ -5,6 +5,9 @@
 
 part of thresholds
 
+// How many large groups there are, and how many keys they hold.
+pub data Totals { groups: Size, keys: Size }
+
 // Returns the large groups at a level, in the order that `all_groups` has them.
 pub fn Groups.large_groups(self, level: Level, least_size: Int) -> List<List<K>>
     fails UnorderedLevel {
@@ -23,4 +26,19 @@ pub fn Groups.strays(self, level: Level, least_size: Int) -> List<K> fails Unord
 
   strays.sort()
   strays
+}
+
+// Counts the large groups at a level and their keys, without listing them.
+pub fn Groups.totals(self, level: Level, least_size: Int) -> Totals fails UnorderedLevel {
+  check_level(level)
+  var totals = Totals { groups: 0, keys: 0 }
+  for node in 0..@keys.size {
+    if not @forest.is_leader(node, level) { continue }
+    size = @forest.group_size(node, level)
+    if size >= least_size {
+      totals = Totals { groups: totals.groups + 1, keys: totals.keys + size }
+    }
+  }
+
+  totals
 }

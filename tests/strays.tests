@@ -1,4 +1,4 @@
-import thresholds { Groups, UnorderedLevel }
+import thresholds { Groups, Totals, UnorderedLevel }
 
 const links: List<(Text, Text, Int)> = [
   ("a", "b", 1),
@@ -23,11 +23,13 @@ test "the least size parts the keys into large groups and strays" {
   groups = letters()
   expect groups.large_groups(3, 2) == [["a", "b", "c", "d"], ["e", "f"], ["g", "h"]]
   expect groups.strays(3, 2) == ["i", "j"]
+  expect groups.totals(3, 2) == Totals { groups: 3, keys: 8 }
   expect groups.large_groups(3, 4) == [["a", "b", "c", "d"]]
   expect groups.strays(3, 4) == ["e", "f", "g", "h", "i", "j"]
 
   too_many = each(5, Int.max_value())
   expect groups.large_groups(3, too_many) == []
+  expect groups.totals(3, too_many) == Totals { groups: 0, keys: 0 }
   expect groups.strays(3, too_many) == ["a", "b", "c", "d", "e", "f", "g", "h", "i", "j"]
 }
 
@@ -36,11 +38,13 @@ test "with a least size of 1 or less, every group is large" {
   least_size = each(1, 0, -4, Int.min_value())
   expect groups.large_groups(2, least_size) == groups.all_groups(2)
   expect groups.large_groups(2, least_size).size == 7 and groups.strays(2, least_size) == []
+  expect groups.totals(2, least_size) == Totals { groups: 7, keys: 10 }
 }
 
 test "with no keys, there are no large groups and no strays" {
   groups = Groups<Text, F64>.new()
   expect groups.large_groups(0.0, 2) == [] and groups.strays(0.0, 2) == []
+  expect groups.totals(0.0, 2) == Totals { groups: 0, keys: 0 }
 }
 
 test "a question about strays is refused at NaN, even if the least size settles it" {
@@ -50,4 +54,5 @@ test "a question about strays is refused at NaN, even if the least size settles 
   least_size = each(0, 2, 3)
   expect groups.large_groups(nan, least_size) fails UnorderedLevel {}
   expect groups.strays(nan, least_size) fails UnorderedLevel {}
+  expect groups.totals(nan, least_size) fails UnorderedLevel {}
 }
