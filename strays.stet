@@ -8,6 +8,13 @@ part of thresholds
 // How many large groups there are, and how many keys they hold.
 pub data Totals { groups: Size, keys: Size }
 
+// When a key stops being a stray.
+pub type LargeFrom<Level: Owned> =
+  | at(Level)    // Its group is large from this level up, and it's a stray below it.
+  | always       // The least size is 1 or less, so it's large even when it's alone.
+  | never        // It's a stray at every level.
+  | unknown_key  // It was never added.
+
 // Returns the large groups at a level, in the order that `all_groups` has them.
 pub fn Groups.large_groups(self, level: Level, least_size: Int) -> List<List<K>>
     fails UnorderedLevel {
@@ -41,4 +48,16 @@ pub fn Groups.totals(self, level: Level, least_size: Int) -> Totals fails Unorde
   }
 
   totals
+}
+
+// Returns the lowest level at which a key's group is large.
+pub fn Groups.large_from(self, key: K, least_size: Int) -> LargeFrom<Level> {
+  node = @keys.position(key) else return :unknown_key
+  if least_size <= 1 { return :always }
+  if least_size > @keys.size { return :never }
+  if @forest.level_with_more_than(node, least_size - 1) is some(level) {
+    :at(level)
+  } else {
+    :never
+  }
 }

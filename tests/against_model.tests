@@ -171,7 +171,7 @@ fn expect_same_answers<K: Key + Ordered + Copy + Owned, Level: Ordered + Copy + 
     expect groups.cutoff(count) == cutoff_in(layers, model.keys.size, count)
   }
 
-  for least_size in 0..=model.keys.size + 1 { expect_same_strays(groups, layers, least_size) }
+  for least_size in 0..=model.keys.size + 1 { expect_same_strays(groups, layers, keys, least_size) }
 
   for a in keys {
     expect groups.has(a) == model.keys.has(a)

@@ -41,6 +41,17 @@ test "with a least size of 1 or less, every group is large" {
   expect groups.totals(2, least_size) == Totals { groups: 7, keys: 10 }
 }
 
+test "a key stops being a stray at the lowest level where its group is large" {
+  groups = letters()
+  expect groups.large_from("a", 3) == :at(3)
+  expect groups.large_from("e", 3) == :at(5)
+  expect groups.large_from("g", 3) == :at(6)
+  expect groups.large_from("j", 3) == :never
+  expect groups.large_from("j", each(1, 0, Int.min_value())) == :always
+  expect groups.large_from("a", each(10, 11, Int.max_value())) == :never
+  expect groups.large_from("z", each(3, 1, Int.max_value())) == :unknown_key
+}
+
 test "with no keys, there are no large groups and no strays" {
   groups = Groups<Text, F64>.new()
   expect groups.large_groups(0.0, 2) == [] and groups.strays(0.0, 2) == []

@@ -1,10 +1,12 @@
 // Works out each answer about strays from the model's lists of groups, and compares the package's.
-import thresholds { Groups, Totals }
+import thresholds { Groups, LargeFrom, Totals }
 
-// The layers are all the groups at each link's level, and perhaps at others, from the lowest.
+// The layers are all the groups at each link's level, and perhaps at others, from the lowest. The
+// keys are those to ask about, whether or not they were added.
 pub fn expect_same_strays<K: Key + Ordered + Copy + Owned, Level: Ordered + Copy + Owned>(
   groups: Groups<K, Level>,
   layers: [(Level, List<List<K>>)],
+  keys: [K],
   least_size: Int,
 ) {
   for (level, listed) in layers {
@@ -14,9 +16,27 @@ pub fn expect_same_strays<K: Key + Ordered + Copy + Owned, Level: Ordered + Copy
     expect groups.strays(level, least_size) == strays
     expect groups.totals(level, least_size) == totals_in(listed, least_size)
   }
+
+  for key in keys {
+    expect groups.large_from(key, least_size) == large_from_in(layers, key, least_size)
+  }
 }
 
 fn totals_in<K: Copy + Owned>(listed: [List<K>], least_size: Int) -> Totals {
   large = listed.filter(group => group.size >= least_size)
   Totals { groups: large.size, keys: large.sum(group => group.size) }
+}
+
+fn large_from_in<K: Equal + Owned, Level: Copy + Owned>(
+  layers: [(Level, List<List<K>>)],
+  key: K,
+  least_size: Int,
+) -> LargeFrom<Level> {
+  for (level, listed) in layers {
+    group = listed.first_where(each => each.has(key)) else return :unknown_key
+    if least_size <= 1 { return :always }
+    if group.size >= least_size { return :at(level) }
+  }
+
+  :never
 }
