@@ -22,5 +22,5 @@ None.
 - A link is judged redundant once, against the links before it. So that report is the one thing that does depend on arrival order.
 - The seed is optional, and README.md has to keep its warning that links built against a known seed are slow.
 - "Below every link" stands even when a link is at its type's lowest value, such as a `u8` distance of 0, though no level is then below it. That goes for cutoffs and stretches.
-- If tied links leave both totals as they were, the profile has no step there. If they leave the number of large groups as it was, they don't end a stretch.
+- Tied links that make one large group as they merge two others leave the number as it was, so they don't end a stretch.
 - Asking when a key stops being a stray costs about as much as a group's size does. The other questions about strays cost about as much as listing all groups once, however many levels there are.

@@ -78,6 +78,17 @@ internal fn Forest.is_leader(self, node: Size, level: Level) -> Bool {
   @nodes[node].edge is not some(edge) or level < edge.level
 }
 
+// Returns the lowest level at which a node isn't its group's leader, if there is one.
+internal fn Forest.leads_until(self, node: Size) -> Level? {
+  proved require is_ranked(@nodes), node < @size()
+  claim if result is some(lowest) { lowest == lowest }
+  claim every level: Level {
+    (@leader_of(node, level) != node) == (result is some(lowest) and lowest <= level)
+  }
+
+  @nodes[node].edge?.level
+}
+
 // Returns the lowest level at which two different nodes are together, if there is one.
 internal fn Forest.meeting_level(self, a: Size, b: Size) -> Level? {
   proved require @is_valid(), a < @size(), b < @size(), a != b

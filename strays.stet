@@ -8,12 +8,25 @@ part of thresholds
 // How many large groups there are, and how many keys they hold.
 pub data Totals { groups: Size, keys: Size }
 
+// The totals from this level up to the next step's.
+pub data ProfileStep<Level: Owned> { level: Level, groups: Size, keys: Size }
+
 // When a key stops being a stray.
 pub type LargeFrom<Level: Owned> =
   | at(Level)    // Its group is large from this level up, and it's a stray below it.
   | always       // The least size is 1 or less, so it's large even when it's alone.
   | never        // It's a stray at every level.
   | unknown_key  // It was never added.
+
+// What can happen to a key as the level rises, and what that adds to the totals. A large group is
+// counted by its leader.
+table Effect   | groups: Int | keys: Int {
+  leads_large  | 1           | 1  // Its group becomes large, and it's the leader.
+  enters_large | 0           | 1  // Its group becomes large, under another leader.
+  steps_down   | -1          | 0  // The large group that it led becomes part of another.
+}
+
+data Change<Level: Owned> { level: Level, effect: Effect }
 
 // Returns the large groups at a level, in the order that `all_groups` has them.
 pub fn Groups.large_groups(self, level: Level, least_size: Int) -> List<List<K>>
@@ -50,6 +63,26 @@ pub fn Groups.totals(self, level: Level, least_size: Int) -> Totals fails Unorde
   totals
 }
 
+// Returns each level at which either total changes, from the lowest, with both totals there. Below
+// them all, every key is alone.
+pub fn Groups.profile(self, least_size: Int) -> List<ProfileStep<Level>> {
+  var changes = @changes(least_size)
+  changes.sort_by(change => change.level)
+
+  alone = @totals_alone(least_size)
+  var steps = List<ProfileStep<Level>>(), groups: Int = alone.groups, keys: Int = alone.keys
+  for at, change in changes {
+    groups += change.effect.groups
+    keys += change.effect.keys
+
+    // Tied changes act together. They can't cancel out, since each adds a key or removes a group.
+    if changes.get(at + 1) is some(next) and next.level == change.level { continue }
+    steps.push(ProfileStep { level: change.level, groups, keys })
+  }
+
+  steps
+}
+
 // Returns the lowest level at which a key's group is large.
 pub fn Groups.large_from(self, key: K, least_size: Int) -> LargeFrom<Level> {
   node = @keys.position(key) else return :unknown_key
@@ -60,4 +93,33 @@ pub fn Groups.large_from(self, key: K, least_size: Int) -> LargeFrom<Level> {
   } else {
     :never
   }
+}
+
+// The totals below every link.
+fn Groups.totals_alone(self, least_size: Int) -> Totals {
+  count = if least_size <= 1 { @keys.size } else { 0 }
+  Totals { groups: count, keys: count }
+}
+
+// Returns all that changes the totals, in no particular order. Each key makes at most two changes.
+fn Groups.changes(self, least_size: Int) -> List<Change<Level>> {
+  var changes = List<Change<Level>>()
+  if least_size > @keys.size { return changes }
+  for node in 0..@keys.size {
+    if least_size > 1 {
+      level = @forest.level_with_more_than(node, least_size - 1) else continue
+      if not @forest.is_leader(node, level) {
+        changes.push(Change { level, effect: :enters_large })
+        continue
+      }
+
+      changes.push(Change { level, effect: :leads_large })
+    }
+
+    if @forest.leads_until(node) is some(level) {
+      changes.push(Change { level, effect: :steps_down })
+    }
+  }
+
+  changes
 }

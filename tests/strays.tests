@@ -19,6 +19,13 @@ fn letters() -> Groups<Text, Int> {
   groups
 }
 
+fn profile_of<Level: Ordered + Copy + Owned>(
+  groups: Groups<Text, Level>,
+  least_size: Int,
+) -> List<(Level, Size, Size)> {
+  groups.profile(least_size).map(step => (step.level, step.groups, step.keys))
+}
+
 test "the least size parts the keys into large groups and strays" {
   groups = letters()
   expect groups.large_groups(3, 2) == [["a", "b", "c", "d"], ["e", "f"], ["g", "h"]]
@@ -39,6 +46,23 @@ test "with a least size of 1 or less, every group is large" {
   expect groups.large_groups(2, least_size) == groups.all_groups(2)
   expect groups.large_groups(2, least_size).size == 7 and groups.strays(2, least_size) == []
   expect groups.totals(2, least_size) == Totals { groups: 7, keys: 10 }
+  expect profile_of(groups, least_size)
+    == [(1, 9, 10), (2, 7, 10), (3, 5, 10), (5, 4, 10), (6, 3, 10), (8, 2, 10)]
+}
+
+test "the profile has one step for each level at which a total changes" {
+  groups = letters()
+  expect profile_of(groups, 2) == [(1, 1, 2), (2, 3, 6), (3, 3, 8), (5, 2, 8), (6, 2, 9), (8, 1, 9)]
+  expect profile_of(groups, 3) == [(3, 1, 4), (5, 1, 6), (6, 2, 9), (8, 1, 9)]
+  expect profile_of(groups, each(10, 11, Int.max_value())) == []
+}
+
+test "a lower link changes the answers that were given before it" {
+  var groups = letters()
+  expect groups.large_from("i", 3) == :at(6) and groups.profile(3)[0].level == 3
+  _ = groups.link("a", "i", 0)
+  expect profile_of(groups, 3) == [(1, 1, 3), (3, 1, 5), (5, 1, 7), (6, 1, 9)]
+  expect groups.large_from("i", 3) == :at(1)
 }
 
 test "a key stops being a stray at the lowest level where its group is large" {
@@ -56,6 +80,15 @@ test "with no keys, there are no large groups and no strays" {
   groups = Groups<Text, F64>.new()
   expect groups.large_groups(0.0, 2) == [] and groups.strays(0.0, 2) == []
   expect groups.totals(0.0, 2) == Totals { groups: 0, keys: 0 }
+  expect groups.profile(each(2, 1, 0)) == []
+}
+
+test "a link at the lowest level of its type is still above the keys being alone" {
+  var floats = Groups<Text, F64>.new(), bytes = Groups<Text, u8>.new()
+  _ = floats.link("x", "y", -F64.infinity())
+  expect profile_of(floats, 2) == [(-F64.infinity(), 1, 2)]
+  _ = bytes.link("x", "y", 0)
+  expect profile_of(bytes, 1) == [(0, 1, 2)]
 }
 
 test "a question about strays is refused at NaN, even if the least size settles it" {
