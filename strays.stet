@@ -11,6 +11,18 @@ pub data Totals { groups: Size, keys: Size }
 // The totals from this level up to the next step's.
 pub data ProfileStep<Level: Owned> { level: Level, groups: Size, keys: Size }
 
+// An unbroken run of levels that have one number of large groups. Those hold `keys` keys in its
+// highest part, which is the most that they hold anywhere in it.
+pub data Stretch<Level: Owned> { start: StretchStart<Level>, end: StretchEnd<Level>, keys: Size }
+
+pub type StretchStart<Level: Owned> =
+  | at(Level)         // This is its lowest level.
+  | below_every_link  // It begins with every key alone.
+
+pub type StretchEnd<Level: Owned> =
+  | at(Level)  // This is the first level past it.
+  | never      // It has every level from its start up.
+
 // When a key stops being a stray.
 pub type LargeFrom<Level: Owned> =
   | at(Level)    // Its group is large from this level up, and it's a stray below it.
@@ -81,6 +93,26 @@ pub fn Groups.profile(self, least_size: Int) -> List<ProfileStep<Level>> {
   }
 
   steps
+}
+
+// Returns every stretch of levels that has exactly `count` large groups, from the lowest. Each is
+// as long as it can be.
+pub fn Groups.stretches(self, count: Int, least_size: Int) -> List<Stretch<Level>> {
+  alone = @totals_alone(least_size)
+  var stretches = List<Stretch<Level>>(), keys = alone.keys
+  var started: StretchStart<Level>? = if alone.groups == count { :below_every_link } else { none }
+  for step in @profile(least_size) {
+    if step.groups == count {
+      if started is none { started = :at(step.level) }
+    } else if started.take() is some(start) {
+      stretches.push(Stretch { start, end: :at(step.level), keys })
+    }
+
+    keys = step.keys
+  }
+
+  if started is some(start) { stretches.push(Stretch { start, end: :never, keys }) }
+  stretches
 }
 
 // Returns the lowest level at which a key's group is large.

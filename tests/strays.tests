@@ -1,4 +1,4 @@
-import thresholds { Groups, Totals, UnorderedLevel }
+import thresholds { Groups, Stretch, Totals, UnorderedLevel }
 
 const links: List<(Text, Text, Int)> = [
   ("a", "b", 1),
@@ -48,6 +48,10 @@ test "with a least size of 1 or less, every group is large" {
   expect groups.totals(2, least_size) == Totals { groups: 7, keys: 10 }
   expect profile_of(groups, least_size)
     == [(1, 9, 10), (2, 7, 10), (3, 5, 10), (5, 4, 10), (6, 3, 10), (8, 2, 10)]
+  expect groups.stretches(10, least_size)
+    == [Stretch { start: :below_every_link, end: :at(1), keys: 10 }]
+  expect groups.stretches(2, least_size) == [Stretch { start: :at(8), end: :never, keys: 10 }]
+  expect groups.stretches(8, least_size) == []
 }
 
 test "the profile has one step for each level at which a total changes" {
@@ -57,10 +61,30 @@ test "the profile has one step for each level at which a total changes" {
   expect profile_of(groups, each(10, 11, Int.max_value())) == []
 }
 
+test "a number of large groups can come back, and each stretch is as long as it can be" {
+  groups = letters()
+  expect groups.stretches(1, 2) == [
+    Stretch { start: :at(1), end: :at(2), keys: 2 },
+    Stretch { start: :at(8), end: :never, keys: 9 },
+  ]
+
+  // The tie at 2 jumps past two groups, and level 3 leaves three.
+  expect groups.stretches(2, 2) == [Stretch { start: :at(5), end: :at(8), keys: 9 }]
+  expect groups.stretches(3, 2) == [Stretch { start: :at(2), end: :at(5), keys: 8 }]
+  expect groups.stretches(0, 2) == [Stretch { start: :below_every_link, end: :at(1), keys: 0 }]
+  expect groups.stretches(each(4, -1, Int.min_value(), Int.max_value()), 2) == []
+}
+
 test "a lower link changes the answers that were given before it" {
   var groups = letters()
   expect groups.large_from("i", 3) == :at(6) and groups.profile(3)[0].level == 3
+  expect groups.stretches(1, 3) == [
+    Stretch { start: :at(3), end: :at(6), keys: 6 },
+    Stretch { start: :at(8), end: :never, keys: 9 },
+  ]
+
   _ = groups.link("a", "i", 0)
+  expect groups.stretches(1, 3) == [Stretch { start: :at(1), end: :never, keys: 9 }]
   expect profile_of(groups, 3) == [(1, 1, 3), (3, 1, 5), (5, 1, 7), (6, 1, 9)]
   expect groups.large_from("i", 3) == :at(1)
 }
@@ -81,14 +105,19 @@ test "with no keys, there are no large groups and no strays" {
   expect groups.large_groups(0.0, 2) == [] and groups.strays(0.0, 2) == []
   expect groups.totals(0.0, 2) == Totals { groups: 0, keys: 0 }
   expect groups.profile(each(2, 1, 0)) == []
+  expect groups.stretches(0, each(2, 1))
+    == [Stretch { start: :below_every_link, end: :never, keys: 0 }]
 }
 
 test "a link at the lowest level of its type is still above the keys being alone" {
   var floats = Groups<Text, F64>.new(), bytes = Groups<Text, u8>.new()
   _ = floats.link("x", "y", -F64.infinity())
   expect profile_of(floats, 2) == [(-F64.infinity(), 1, 2)]
+  expect floats.stretches(0, 2)
+    == [Stretch { start: :below_every_link, end: :at(-F64.infinity()), keys: 0 }]
   _ = bytes.link("x", "y", 0)
   expect profile_of(bytes, 1) == [(0, 1, 2)]
+  expect bytes.stretches(2, 1) == [Stretch { start: :below_every_link, end: :at(0), keys: 2 }]
 }
 
 test "a question about strays is refused at NaN, even if the least size settles it" {

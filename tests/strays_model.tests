@@ -1,5 +1,5 @@
 // Works out each answer about strays from the model's lists of groups, and compares the package's.
-import thresholds { Groups, LargeFrom, ProfileStep, Totals }
+import thresholds { Groups, LargeFrom, ProfileStep, Stretch, StretchEnd, StretchStart, Totals }
 
 // The layers are all the groups at each link's level, and perhaps at others, from the lowest. The
 // keys are those to ask about, whether or not they were added.
@@ -21,6 +21,9 @@ pub fn expect_same_strays<K: Key + Ordered + Copy + Owned, Level: Ordered + Copy
   below = totals_in(alone, least_size)
   by_level = layers.map(((level, listed)) => (level, totals_in(listed, least_size)))
   expect groups.profile(least_size) == profile_in(below, by_level)
+  for count in -1..=alone.size + 1 {
+    expect groups.stretches(count, least_size) == stretches_in(below, by_level, count)
+  }
 
   for key in keys {
     expect groups.large_from(key, least_size) == large_from_in(layers, key, least_size)
@@ -45,6 +48,26 @@ fn profile_in<Level: Copy + Owned>(
   }
 
   steps
+}
+
+// Finds each level at which the number becomes `count`, and looks ahead for where that ends.
+fn stretches_in<Level: Copy + Owned>(
+  below: Totals,
+  by_level: [(Level, Totals)],
+  count: Int,
+) -> List<Stretch<Level>> {
+  var parts: List<(StretchStart<Level>, Totals)> = [(:below_every_link, below)]
+  for (level, totals) in by_level { parts.push((:at(level), totals)) }
+
+  var stretches = List<Stretch<Level>>()
+  for at, (start, totals) in parts {
+    if totals.groups != count or (at > 0 and parts[at - 1].1.groups == count) { continue }
+    past = at + (parts[at..].find_where(part => part.1.groups != count) else parts.size - at)
+    end: StretchEnd<Level> = if past < parts.size { :at(by_level[past - 1].0) } else { :never }
+    stretches.push(Stretch { start, end, keys: parts[past - 1].1.keys })
+  }
+
+  stretches
 }
 
 fn large_from_in<K: Equal + Owned, Level: Copy + Owned>(
