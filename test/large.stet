@@ -1,7 +1,7 @@
 // Builds large structures of awkward shapes, times them, and checks their answers against an
 // ordinary union-find that's given the links in sorted order. The argument is the number of keys.
 import random
-import thresholds { Groups, UnorderedLevel }
+import thresholds { Groups, Totals, UnorderedLevel }
 
 type Shape = random | ties | falling | rising_chain | falling_chain | star | two_stars
 data Link { a: Int, b: Int, level: Int }
@@ -89,7 +89,40 @@ fn check(shape: Shape, groups: Groups<Int, Int>, links: [Link]) {
     if step == 3 and groups.all_groups(level).size != plain.count {
       fail WrongAnswer { shape, level }
     }
+
+    least_size = [2, 10, 1, keys / 3][step % 4]
+    if not has_same_strays(groups, plain, level, least_size) { fail WrongAnswer { shape, level } }
   }
+}
+
+fn has_same_strays(
+  groups: Groups<Int, Int>,
+  plain: UnionFind,
+  level: Int,
+  least_size: Int,
+) -> Bool {
+  keys = List.filled_by(groups.key_count(), key => key)
+  is_stray = keys.map(key => plain.sizes[plain.root(key)] < least_size)
+  strays = keys.filter(key => is_stray[key])
+  count = keys.count(key => plain.root(key) == key and not is_stray[key])
+  totals = Totals { groups: count, keys: keys.size - strays.size }
+
+  step = groups.profile(least_size).last_where(each => each.level <= level)
+  groups.strays(level, least_size) == strays
+    and groups.large_groups(level, least_size).size == count
+    and groups.totals(level, least_size) == totals
+    and Totals { groups: step?.groups else 0, keys: step?.keys else 0 } == totals
+    and groups.stretches(count, least_size).any(
+      stretch => (stretch.start is not :at(start) or start <= level)
+        and (stretch.end is not :at(end) or level < end)
+    )
+    and keys.all(
+      key => is_stray[key] == match groups.large_from(key, least_size) {
+        :at(lowest) => level < lowest
+        :always => false
+        :never | :unknown_key => true
+      }
+    )
 }
 
 // Returns the average time for one of `count` calls.
@@ -103,6 +136,24 @@ fn time_each(count: Size, call: fn(Int) -> Int fails UnorderedLevel) -> Text {
   }
 
   "{(elapsed * 1e6 / F64(count)).to_fixed(2)} us"
+}
+
+// The times are for each key, so that the questions can be compared with listing all groups.
+fn time_strays(groups: Groups<Int, Int>, level: Int) -> Text {
+  keys = groups.key_count()
+  all = time_per_key(keys, () => groups.all_groups(level).size)
+  large = time_per_key(keys, () => groups.large_groups(level, 10).size)
+  strays = time_per_key(keys, () => groups.strays(level, 10).size)
+  totals = time_per_key(keys, () => groups.totals(level, 10).keys)
+  profile = time_per_key(keys, () => groups.profile(10).size)
+  stretches = time_per_key(keys, () => groups.stretches(1, 10).size)
+  from = time_each(keys, key => Int(groups.large_from(key, 10) == :never))
+  "all_groups {all}, large_groups {large}, strays {strays}, totals {totals}, profile {profile}, "
+    + "stretches {stretches}, large_from {from}"
+}
+
+fn time_per_key(keys: Size, call: fn() -> Int fails UnorderedLevel) -> Text {
+  time_each(keys, i => if i == 0 { call() } else { 0 })
 }
 
 fn main() {
@@ -124,6 +175,7 @@ fn main() {
     size = time_each(keys, key => groups.group_size(key, links[key % links.size].level) else 0)
     cutoff = time_each(keys, key => Int(groups.cutoff(key * 7919 % keys) == :out_of_reach))
     Console.print("{shape}: link {link}, meeting {meeting}, group_size {size}, cutoff {cutoff}")
+    Console.print("  for each key: {time_strays(groups, links[links.size / 2].level)}")
     check(shape, groups, links)
   }
 }
