@@ -37,10 +37,54 @@ Keys and levels can be of any types that have `<` and own their data, such as Te
 
 A key that was never added is in no group, so `group`, `group_size` and `growth` return none for it. A call that's given NaN as a level fails with `UnorderedLevel`, and changes nothing. Links can't be removed.
 
+## Data with strays
+Scattered keys swamp the count of groups, so these calls take a least size. At a level, a group is *large* if it has at least that many keys, and every other key is a *stray*. A least size below 1 acts as 1, so there are then no strays.
+
+| Call | What it does |
+|-|-|
+| `large_groups(level, least_size)` | The large groups, in the order that `all_groups` has them. |
+| `strays(level, least_size)` | The strays, sorted. |
+| `totals(level, least_size)` | How many large `groups` there are and how many `keys` they hold, without listing them. |
+| `profile(least_size)` | Each `level` at which either total changes, from the lowest, with the `groups` and `keys` there. |
+| `stretches(count, least_size)` | Each unbroken run of levels with exactly that many large groups, from the lowest. Its `start` is `:at(level)` or `:below_every_link`. Its `end` is `:at(level)`, the first level past it, or `:never`. Its `keys` are those that large groups hold in its highest part. |
+| `large_from(key, least_size)` | When a key stops being a stray: `:at(level)`, `:always`, `:never`, or `:unknown_key` if it was never added. |
+
+To pick a cutoff, choose a least size that's above any clump of strays and below your smallest real group. Then ask for the stretches with the number of groups that you expect. That number can rise and fall, and an early stretch often has only fragments, so compare their `keys`. The last holds the most.
+
+```stet
+import local/thresholds { Groups }
+
+fn main() {
+  // Each key is a house's place along a road. There are two towns, and farms at 18, 70 and 120.
+  houses = [0, 1, 2, 5, 6, 7, 18, 30, 34, 38, 42, 70, 120]
+  var road = Groups<Int, Int>.new()
+  for i in 1..houses.size { _ = road.link(houses[i - 1], houses[i], houses[i] - houses[i - 1]) }
+
+  // Counting every group parts the farthest farm from all the rest.
+  Console.print("{road.cutoff(2)}")  // at(28)
+
+  // Two groups of three or more come twice. The first time, they're the halves of one town.
+  stretches = road.stretches(2, least_size: 3)
+  Console.print("{stretches.map(each => (each.start, each.end, each.keys))}")  // [(at(1), at(3), 6), (at(4), at(12), 11)]
+
+  best = stretches.last() else return
+  :at(level) = best.start else return
+  Console.print("{road.large_groups(level, 3)}")  // [[0, 1, 2, 5, 6, 7], [30, 34, 38, 42]]
+  Console.print("{road.strays(level, 3)}")  // [18, 70, 120]
+
+  // The later a key stops being a stray, the farther out it is.
+  Console.print("{road.strays(level, 3).map(farm => road.large_from(farm, 3))}")  // [at(11), at(28), at(50)]
+}
+```
+
+Any level in a stretch gives that number of groups. Its start leaves the most strays, and higher levels take in the nearer ones, as level 11 takes in the farm at 18. `profile` shows where that happens.
+
 ## Speed
 The groups are kept as a forest with one node for each key, in which a lower link is spliced by zipping two paths together. Links aren't stored, so memory depends only on the number of keys.
 
 With a million keys, a link takes about 7 microseconds on average if they come in random order, and about 14 if each is lower than all before it. `meeting`, `group_size` and `cutoff` take up to about 2. One link may take much longer, if it moves a large group. A call that returns a list also takes time to fill and sort it. To measure these, build test/large.stet and run it with a number of keys.
+
+`large_from` costs about as much as `group_size`. The other calls about strays visit each key once, however many levels there are. `large_groups` and `strays` take about as long as `all_groups`, and `totals` takes much less. `profile` and `stretches` take up to about three times as long, which is about a second for a million keys. They keep nothing between calls, so they add no time or memory to linking.
 
 The forest stays shallow because its nodes are ranked at random. If your links come from someone who might want to slow you down, give `Groups.new` a secret seed. It changes no answer. Someone who knows the seed can make the time grow with the square of the number of keys, so that 30,000 links take 15 seconds.
 

@@ -10,6 +10,15 @@ stet new "$work/user" tool empty
 cd "$work/user"
 stet add "$package" local/thresholds
 
+# Each example in the README prints what its comments say.
+for example in 1 2; do
+  awk -v wanted="$example" '/^```/ { is_inside = /stet/ && ++seen == wanted; next } is_inside' \
+    "$package/README.md" > src/main.stet
+  stet run src/main.stet > printed
+  test -s printed
+  sed -n 's|.*Console.print(.*)  // ||p' src/main.stet | diff - printed
+done
+
 # A program with no claims mustn't have to repeat the package's proofs, which don't go through for
 # lists of floats. A `must` line about panics would make it, as would a `proved require` on a `pub`
 # function.
@@ -27,6 +36,9 @@ fn main() {
   Console.print("{groups.group(a, level) else []} {groups.group_size(a, level) else 0}")
   Console.print("{groups.all_groups(level)} {groups.group_count(level)}")
   Console.print("{(groups.growth(a) else []).map(step => step.size)}")
+  Console.print("{groups.large_groups(level, 2)} {groups.strays(level, 2)}")
+  Console.print("{groups.totals(level, 2).keys} {groups.large_from(a, 2) == :at(level)}")
+  Console.print("{groups.profile(2).size} {groups.stretches(1, 2).map(stretch => stretch.keys)}")
 }
 STET
 stet release
@@ -37,6 +49,9 @@ true true
 [(0, 1), (2, 3)] 2
 [[(0, 1), (2, 3)], [(4, 5)]] 2
 [2]
+[[(0, 1), (2, 3)]] [(4, 5)]
+2 true
+1 [2]
 TEXT
 
 # A program whose own claims rely on every call repeats the proofs, without those saved here.
