@@ -89,6 +89,54 @@ pub proof fn cutoffs_are_those_listed<K: Key + Ordered + Copy + Owned, Level: Or
   counts_only_fall(groups)
 }
 
+// Each key is either a stray or in exactly one large group, and nothing else is listed.
+pub proof fn no_key_is_lost_or_listed_twice<K: Key + Ordered + Copy + Owned, Level: Ordered + Copy + Owned>(
+  groups: Groups<K, Level>,
+  key: K,
+  level: Level,
+  least_size: Int,
+) {
+  claim if groups.large_groups(level, least_size) returns large
+      and groups.strays(level, least_size) returns strays {
+    strays.count_of(key) + large.count(group => group.has(key)) == Int(groups.has(key))
+  }
+
+  if groups.large_groups(level, least_size) returns large {
+    groups.in_one_large_group(large, key, level, least_size)
+  }
+}
+
+pub proof fn no_key_becomes_a_stray<K: Key + Ordered + Copy + Owned, Level: Ordered + Copy + Owned>(
+  groups: Groups<K, Level>,
+  key: K,
+  low: Level,
+  high: Level,
+  least_size: Int,
+) {
+  require low <= high
+  claim if groups.strays(low, least_size) returns below
+      and groups.strays(high, least_size) returns above {
+    below.has(key) or not above.has(key)
+  }
+
+  groups.sizes_only_grow(key, low, high)
+}
+
+pub proof fn a_key_is_a_stray_until_its_level<K: Key + Ordered + Copy + Owned, Level: Ordered + Copy + Owned>(
+  groups: Groups<K, Level>,
+  key: K,
+  level: Level,
+  least_size: Int,
+) {
+  claim if groups.strays(level, least_size) returns strays {
+    strays.has(key) == match groups.large_from(key, least_size) {
+      :at(lowest) => level < lowest
+      :never => true
+      :always | :unknown_key => false
+    }
+  }
+}
+
 // The links may also be repeated or turned around, and the seeds may differ.
 pub spec fn differ_only_in_order<K: Key + Ordered + Copy + Owned, Level: Ordered + Copy + Owned>(
   one: Groups<K, Level>,
@@ -193,6 +241,8 @@ fn call_everything<K: Key + Ordered + Copy + Owned, Level: Ordered + Copy + Owne
   _ = (groups.are_together(a, b, level), groups.meeting(a, b))
   _ = (groups.group(a, level), groups.group_size(a, level), groups.growth(a))
   _ = (groups.all_groups(level), groups.group_count(level), groups.cutoff(count))
+  _ = (groups.large_groups(level, count), groups.strays(level, count), groups.totals(level, count))
+  _ = (groups.profile(count), groups.stretches(count, count), groups.large_from(a, count))
 
   // No proof needs this step, but without it the laws wouldn't be proved for these types.
   proof use_every_law(groups, groups, [a], a, b, level)
@@ -218,6 +268,9 @@ proof fn use_every_law<K: Key + Ordered + Copy + Owned, Level: Ordered + Copy + 
     counts_only_fall(one)
     sizes_are_those_listed(one, a, level)
     cutoffs_are_those_listed(one, 1, level)
+    no_key_is_lost_or_listed_twice(one, a, level, 2)
+    no_key_becomes_a_stray(one, a, level, level, 2)
+    a_key_is_a_stray_until_its_level(one, a, level, 2)
     if differ_only_in_order(one, other) {
       arrival_order_is_ignored(one, other, a, b, level, 1)
       arrival_order_is_ignored_in_lists(one, other, a, level)

@@ -43,16 +43,35 @@ data Change<Level: Owned> { level: Level, effect: Effect }
 // Returns the large groups at a level, in the order that `all_groups` has them.
 pub fn Groups.large_groups(self, level: Level, least_size: Int) -> List<List<K>>
     fails UnorderedLevel {
+  claim never panics
+  claim terminates
+  claim fails == (level != level)
+  claim if succeeds { @are_large_groups(result, level, least_size) }
+
   var groups = @all_groups(level)
+  spec all = groups
   groups.retain(group => group.size >= least_size)
+  proof @large_ones_are_kept(all, groups, level, least_size)
   groups
 }
 
 // Returns the keys that are in no large group at a level, in ascending order.
 pub fn Groups.strays(self, level: Level, least_size: Int) -> List<K> fails UnorderedLevel {
+  claim never panics except ["deep recursion"]
+  claim terminates
+  claim fails == (level != level)
+  claim if succeeds { @are_strays(result, level, least_size) }
+
   check_level(level)
   var strays = List<K>()
   for node in 0..@keys.size {
+    invariant strays.size <= node and every key: K {
+      strays.count_of(key) == Int(
+        @keys.position(key) is some(at) and at < node and not @is_large(key, level, least_size)
+      )
+    }
+
+    proof @counts_agree(@keys.key_at(node), node)
     if @forest.group_size(node, level) < least_size { strays.push(@keys.key_at(node)) }
   }
 
@@ -117,7 +136,19 @@ pub fn Groups.stretches(self, count: Int, least_size: Int) -> List<Stretch<Level
 
 // Returns the lowest level at which a key's group is large.
 pub fn Groups.large_from(self, key: K, least_size: Int) -> LargeFrom<Level> {
+  claim never panics except ["deep recursion"]
+  claim terminates
+  claim (result is :unknown_key) == not @has(key)
+  claim (result is :always) == (@has(key) and least_size <= 1)
+  claim match result {
+    :at(lowest) => lowest == lowest
+      and every level: Level { @is_large(key, level, least_size) == (lowest <= level) }
+    :always => every level: Level { @is_large(key, level, least_size) }
+    :never | :unknown_key => every level: Level { not @is_large(key, level, least_size) }
+  }
+
   node = @keys.position(key) else return :unknown_key
+  proof @counts_agree(key, node)
   if least_size <= 1 { return :always }
   if least_size > @keys.size { return :never }
   if @forest.level_with_more_than(node, least_size - 1) is some(level) {
@@ -154,4 +185,35 @@ fn Groups.changes(self, least_size: Int) -> List<Change<Level>> {
   }
 
   changes
+}
+
+// The claims above are written in these terms.
+
+pub spec fn Groups.is_large(self, key: K, level: Level, least_size: Int) -> Bool {
+  @has(key) and @joined_count(key, level) >= least_size
+}
+
+// The list has every large group just once, in the order of their first keys.
+pub spec fn Groups.are_large_groups(
+  self,
+  groups: [List<K>],
+  level: Level,
+  least_size: Int,
+) -> Bool {
+  (every group in groups {
+    group.size >= max(least_size, 1) and @has(group[0]) and @is_group_of(group, group[0], level)
+  })
+    and (every key: K {
+      @is_large(key, level, least_size) == any group in groups { group.has(key) }
+    })
+    and every i in 0..groups.size {
+      every j in 0..i { groups[j][0] < groups[i][0] }
+    }
+}
+
+// The list has every stray just once, in ascending order.
+pub spec fn Groups.are_strays(self, keys: [K], level: Level, least_size: Int) -> Bool {
+  (every key: K {
+    keys.count_of(key) == Int(@has(key) and not @is_large(key, level, least_size))
+  }) and every i in 1..keys.size { keys[i - 1] <= keys[i] }
 }

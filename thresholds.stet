@@ -5,7 +5,7 @@
 
 pub module
 
-part strays, proofs/thresholds
+part strays, proofs/thresholds, proofs/strays
 
 import ./forest { Forest }
 import ./joining { joined, lowest_joined, merge_count }
