@@ -11,7 +11,7 @@
 // The functions are `internal` because a `proved require` on a `pub` one would make each program
 // that uses the package repeat all of its proofs.
 
-part proofs/forest, proofs/sizes, proofs/bounds
+part proofs/forest, proofs/sizes, proofs/bounds, proofs/large
 
 import splitmix
 import ./tally { Tally, equal_keys }

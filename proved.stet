@@ -106,6 +106,22 @@ pub proof fn no_key_is_lost_or_listed_twice<K: Key + Ordered + Copy + Owned, Lev
   }
 }
 
+pub proof fn totals_are_those_listed<K: Key + Ordered + Copy + Owned, Level: Ordered + Copy + Owned>(
+  groups: Groups<K, Level>,
+  level: Level,
+  least_size: Int,
+) {
+  claim if groups.large_groups(level, least_size) returns large {
+    groups.totals(level, least_size).groups == large.size
+      and groups.totals(level, least_size).keys == large.sum(group => group.size)
+  }
+
+  if groups.large_groups(level, least_size) returns large {
+    groups.large_groups_are_counted(large, level, least_size)
+    groups.large_keys_are_counted(large, level, least_size)
+  }
+}
+
 pub proof fn no_key_becomes_a_stray<K: Key + Ordered + Copy + Owned, Level: Ordered + Copy + Owned>(
   groups: Groups<K, Level>,
   key: K,
@@ -269,6 +285,7 @@ proof fn use_every_law<K: Key + Ordered + Copy + Owned, Level: Ordered + Copy + 
     sizes_are_those_listed(one, a, level)
     cutoffs_are_those_listed(one, 1, level)
     no_key_is_lost_or_listed_twice(one, a, level, 2)
+    totals_are_those_listed(one, level, 2)
     no_key_becomes_a_stray(one, a, level, level, 2)
     a_key_is_a_stray_until_its_level(one, a, level, 2)
     if differ_only_in_order(one, other) {

@@ -81,9 +81,21 @@ pub fn Groups.strays(self, level: Level, least_size: Int) -> List<K> fails Unord
 
 // Counts the large groups at a level and their keys, without listing them.
 pub fn Groups.totals(self, level: Level, least_size: Int) -> Totals fails UnorderedLevel {
+  claim never panics except ["deep recursion"]
+  claim terminates
+  claim fails == (level != level)
+  claim if succeeds {
+    (result.groups, result.keys) == @totals_at(level, least_size)
+  }
+
   check_level(level)
+  proof @large_nodes_are_large_keys(level, least_size)
   var totals = Totals { groups: 0, keys: 0 }
   for node in 0..@keys.size {
+    invariant totals.groups == @forest.large_leaders(node, level, least_size)
+    invariant totals.keys == @forest.led_by_large(node, level, least_size)
+
+    proof @forest.one_more_leader(node, level, least_size)
     if not @forest.is_leader(node, level) { continue }
     size = @forest.group_size(node, level)
     if size >= least_size {
@@ -191,6 +203,28 @@ fn Groups.changes(self, least_size: Int) -> List<Change<Level>> {
 
 pub spec fn Groups.is_large(self, key: K, level: Level, least_size: Int) -> Bool {
   @has(key) and @joined_count(key, level) >= least_size
+}
+
+pub spec fn Groups.large_key_count(self, level: Level, least_size: Int) -> Int {
+  opaque
+
+  claim 0 <= result <= @key_count()
+
+  @keys.keys().count(key => @is_large(key, level, least_size))
+}
+
+// Each large group is counted by its lowest key.
+pub spec fn Groups.large_group_count(self, level: Level, least_size: Int) -> Int {
+  opaque
+
+  claim 0 <= result <= @key_count()
+
+  @keys.keys()
+    .count(key => @is_large(key, level, least_size) and lowest_joined(@links, key, level) == key)
+}
+
+pub spec fn Groups.totals_at(self, level: Level, least_size: Int) -> (Int, Int) {
+  (@large_group_count(level, least_size), @large_key_count(level, least_size))
 }
 
 // The list has every large group just once, in the order of their first keys.

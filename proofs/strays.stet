@@ -52,3 +52,166 @@ internal proof fn Groups.in_one_large_group(
     count_differs_at(large, at, group => group.has(key), _ => false)
   }
 }
+
+// It makes no difference whether a large group is counted by its leader or by its lowest key.
+proof fn Groups.large_nodes_are_large_keys(self, level: Level, least_size: Int) {
+  require level == level
+  claim @forest.large_members(@keys.size, level, least_size) == @large_key_count(level, least_size)
+  claim @forest.large_leaders(@keys.size, level, least_size)
+    == @large_group_count(level, least_size)
+
+  keys = @keys.keys()
+  prove every node, key in keys {
+    @keys.position(key) == node
+      and @is_large(key, level, least_size) == (@forest.member_count(node, level) >= least_size)
+  } by {
+    @counts_agree(key, node)
+  }
+
+  prove every node in 0..keys.size { @is_paired(node, level) } by { @pair_up(node, level) }
+  count_by_either(
+    keys.size,
+    node => @forest.member_count(node, level) >= least_size,
+    node => @forest.leader_of(node, level),
+    node => @lowest_node(node, level),
+  )
+  prove every node, key in keys {
+    (@lowest_node(node, level) == node) == (lowest_joined(@links, key, level) == key)
+  } by {
+    @pair_up(node, level)
+  }
+}
+
+// The node of the lowest key in a node's group.
+spec fn Groups.lowest_node(self, node: Int, level: Level) -> Int {
+  opaque
+
+  key = @keys.keys().get(node) else return -1
+  @keys.position(lowest_joined(@links, key, level)) else -1
+}
+
+// A group's leader and its lowest key each lead to the other.
+spec fn Groups.is_paired(self, node: Int, level: Level) -> Bool {
+  leader = @forest.leader_of(node, level)
+  lowest = @lowest_node(node, level)
+  0 <= leader < @keys.size
+    and 0 <= lowest < @keys.size
+    and @forest.leader_of(lowest, level) == leader
+    and @lowest_node(leader, level) == lowest
+    and @forest.member_count(leader, level) == @forest.member_count(node, level)
+    and @forest.member_count(lowest, level) == @forest.member_count(node, level)
+}
+
+proof fn Groups.pair_up(self, node: Int, level: Level) {
+  require 0 <= node < @keys.size, level == level
+
+  spec key = @keys.keys()[node]
+  claim @is_paired(node, level)
+  claim (@lowest_node(node, level) == node) == (lowest_joined(@links, key, level) == key)
+
+  @forest.leader_is_a_member(node, level)
+  leader = @forest.leader_of(node, level)
+  lowest = lowest_joined(@links, key, level)
+  joining.lowest_stands_for_its_group(@links, key, lowest, level)
+  joining.lowest_stands_for_its_group(@links, key, @keys.keys()[leader], level)
+  prove @keys.position(key) == node and @keys.position(@keys.keys()[leader]) == leader
+  prove @has(lowest)
+  @forest.leader_is_a_member(@lowest_node(node, level), level)
+}
+
+// Two ways to choose one member of each group choose as many.
+proof fn count_by_either(
+  n: Int,
+  is_counted: fn(Int) -> Bool,
+  one: fn(Int) -> Int,
+  other: fn(Int) -> Int,
+) {
+  require every i in 0..n {
+    0 <= one(i) < n
+      and 0 <= other(i) < n
+      and one(other(i)) == one(i)
+      and other(one(i)) == other(i)
+      and is_counted(one(i)) == is_counted(i)
+      and is_counted(other(i)) == is_counted(i)
+  }
+
+  claim range_list(0, n).count(i => is_counted(i) and one(i) == i)
+    == range_list(0, n).count(i => is_counted(i) and other(i) == i)
+
+  first = range_list(0, n).filter(i => is_counted(i) and one(i) == i)
+  second = range_list(0, n).filter(i => is_counted(i) and other(i) == i)
+  prove every i in first { second.has(other(i)) } by {
+    is_kept(n, j => is_counted(j) and other(j) == j, other(i))
+  }
+
+  prove every i in second { first.has(one(i)) } by {
+    is_kept(n, j => is_counted(j) and one(j) == j, one(i))
+  }
+
+  pigeonhole(first, i => other(i), second)
+  pigeonhole(second, i => one(i), first)
+}
+
+proof fn is_kept(n: Int, keeps: fn(Int) -> Bool, i: Int) {
+  require 0 <= i < n, keeps(i)
+  claim range_list(0, n).filter(keeps).has(i)
+
+  prove range_list(0, n)[i] == i
+}
+
+internal proof fn Groups.large_groups_are_counted(
+  self,
+  large: [List<K>],
+  level: Level,
+  least_size: Int,
+) {
+  require @are_large_groups(large, level, least_size)
+  claim large.size == @large_group_count(level, least_size)
+
+  firsts = large.map(group => group[0])
+  lowest = @keys.keys()
+    .filter(key => @is_large(key, level, least_size) and lowest_joined(@links, key, level) == key)
+  prove every group in large {
+    every key in group { lowest_joined(@links, key, level) == group[0] }
+  } by {
+    @first_is_lowest(group, key, level)
+  }
+
+  prove every group in large { lowest.has(group[0]) } by { prove group.has(group[0]) }
+  prove every key in lowest { firsts.has(key) } by {
+    if large.find_where(group => group.has(key)) is some(at) { prove firsts[at] == key }
+  }
+
+  pigeonhole(firsts, key => key, lowest)
+  pigeonhole(lowest, key => key, firsts)
+}
+
+internal proof fn Groups.large_keys_are_counted(
+  self,
+  large: [List<K>],
+  level: Level,
+  least_size: Int,
+) {
+  require @are_large_groups(large, level, least_size)
+  claim large.sum(group => group.size) == @large_key_count(level, least_size)
+
+  keys = @keys.keys()
+  prove every group in large { keys.count(key => group.has(key)) == group.size } by {
+    @listed_keys_are_counted(group, group[0], level)
+    count_same(keys, key => group.has(key), key => joined(@links, group[0], key, level))
+  }
+
+  prove every key in keys {
+    large.count(group => group.has(key)) == Int(@is_large(key, level, least_size))
+  } by {
+    @in_one_large_group(large, key, level, least_size)
+  }
+
+  sum_by_rows_or_columns(
+    large,
+    keys,
+    (group, key) => Int(group.has(key)),
+    group => group.size,
+    key => Int(@is_large(key, level, least_size)),
+  )
+}

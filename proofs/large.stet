@@ -1,0 +1,48 @@
+part of forest
+
+// The totals of the large groups, counted by their nodes.
+
+// How many of the first nodes are in large groups.
+internal spec fn Forest.large_members(self, end: Int, level: Level, least_size: Int) -> Int {
+  range_list(0, end).count(node => @member_count(node, level) >= least_size)
+}
+
+// How many of the first nodes lead large groups.
+internal spec fn Forest.large_leaders(self, end: Int, level: Level, least_size: Int) -> Int {
+  range_list(0, end)
+    .count(node => @member_count(node, level) >= least_size and @leader_of(node, level) == node)
+}
+
+// How many nodes those lead.
+internal spec fn Forest.led_by_large(self, end: Int, level: Level, least_size: Int) -> Int {
+  range_list(0, @size())
+    .count(node => @member_count(node, level) >= least_size and @leader_of(node, level) < end)
+}
+
+internal proof fn Forest.leader_is_a_member(self, node: Int, level: Level) {
+  require is_ranked(@nodes), 0 <= node < @size(), level == level
+
+  spec leader = @leader_of(node, level)
+  claim 0 <= leader < @size() and @leader_of(leader, level) == leader
+  claim @member_count(leader, level) == @member_count(node, level)
+
+  top_of_top(@nodes, node, level, level)
+}
+
+internal proof fn Forest.one_more_leader(self, leader: Int, level: Level, least_size: Int) {
+  require is_ranked(@nodes), 0 <= leader < @size(), level == level
+
+  spec is_counted =
+    @leader_of(leader, level) == leader and @member_count(leader, level) >= least_size
+  claim @led_by_large(leader + 1, level, least_size)
+    == @led_by_large(leader, level, least_size)
+      + if is_counted { @member_count(leader, level) } else { 0 }
+
+  spec all = range_list(0, @size())
+  prove every node in all {
+    (@member_count(node, level) >= least_size and @leader_of(node, level) == leader)
+      == (is_counted and @are_together(leader, node, level))
+  } by {
+    @leader_is_a_member(node, level)
+  }
+}
