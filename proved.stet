@@ -122,6 +122,27 @@ pub proof fn totals_are_those_listed<K: Key + Ordered + Copy + Owned, Level: Ord
   }
 }
 
+// The last step at or below a level has that level's totals. With no such step, each key is alone.
+pub proof fn the_profile_has_every_total<K: Key + Ordered + Copy + Owned, Level: Ordered + Copy + Owned>(
+  groups: Groups<K, Level>,
+  level: Level,
+  least_size: Int,
+) {
+  claim if groups.profile(least_size) returns steps
+      and groups.totals(level, least_size) returns totals {
+    if steps.last_where(step => step.level <= level) is some(step) {
+      totals.groups == step.groups and totals.keys == step.keys
+    } else {
+      totals.groups == totals.keys == if least_size <= 1 { groups.key_count() } else { 0 }
+    }
+  }
+
+  if level == level and groups.profile(least_size) returns steps {
+    last = steps.find_last_where(step => step.level <= level) else -1
+    groups.step_holds(steps, last + 1, level, least_size)
+  }
+}
+
 pub proof fn no_key_becomes_a_stray<K: Key + Ordered + Copy + Owned, Level: Ordered + Copy + Owned>(
   groups: Groups<K, Level>,
   key: K,
@@ -286,6 +307,7 @@ proof fn use_every_law<K: Key + Ordered + Copy + Owned, Level: Ordered + Copy + 
     cutoffs_are_those_listed(one, 1, level)
     no_key_is_lost_or_listed_twice(one, a, level, 2)
     totals_are_those_listed(one, level, 2)
+    the_profile_has_every_total(one, level, 2)
     no_key_becomes_a_stray(one, a, level, level, 2)
     a_key_is_a_stray_until_its_level(one, a, level, 2)
     if differ_only_in_order(one, other) {

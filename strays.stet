@@ -109,17 +109,31 @@ pub fn Groups.totals(self, level: Level, least_size: Int) -> Totals fails Unorde
 // Returns each level at which either total changes, from the lowest, with both totals there. Below
 // them all, every key is alone.
 pub fn Groups.profile(self, least_size: Int) -> List<ProfileStep<Level>> {
+  claim never panics except ["deep recursion"]
+  claim terminates
+  claim @is_profile(result, least_size)
+
   var changes = @changes(least_size)
+  spec unsorted = changes
   changes.sort_by(change => change.level)
+  proof @sorted_changes_add_up(unsorted, changes, least_size)
 
   alone = @totals_alone(least_size)
   var steps = List<ProfileStep<Level>>(), groups: Int = alone.groups, keys: Int = alone.keys
   for at, change in changes {
+    invariant (groups, keys) == @totals_by(changes[..at], least_size)
+    invariant @is_profile_up_to(changes.get(at)?.level, steps, least_size)
+    invariant (groups, keys) == @totals_after(steps, least_size)
+      or is_later(@totals_after(steps, least_size), (groups, keys))
+
     groups += change.effect.groups
     keys += change.effect.keys
 
     // Tied changes act together. They can't cancel out, since each adds a key or removes a group.
     if changes.get(at + 1) is some(next) and next.level == change.level { continue }
+    prove (groups, keys)
+      == @totals_by(changes[..at + 1], least_size)
+      == @totals_at(change.level, least_size)
     steps.push(ProfileStep { level: change.level, groups, keys })
   }
 
@@ -178,9 +192,38 @@ fn Groups.totals_alone(self, least_size: Int) -> Totals {
 
 // Returns all that changes the totals, in no particular order. Each key makes at most two changes.
 fn Groups.changes(self, least_size: Int) -> List<Change<Level>> {
+  claim @are_changes(result, least_size)
+
+  prove every level: Level {
+    if level == level {
+      @totals_at(level, least_size)
+        == (
+          @forest.large_leaders(@keys.size, level, least_size),
+          @forest.large_members(@keys.size, level, least_size),
+        )
+    }
+  } by {
+    @large_nodes_are_large_keys(level, least_size)
+  }
+
   var changes = List<Change<Level>>()
   if least_size > @keys.size { return changes }
   for node in 0..@keys.size {
+    invariant every change in changes { change.level == change.level }
+    invariant every level: Level {
+      if level == level {
+        @forest.large_leaders(node, level, least_size)
+          == Int(least_size <= 1) * node + groups_added(changes, level)
+      }
+    }
+
+    invariant every level: Level {
+      if level == level {
+        @forest.large_members(node, level, least_size)
+          == Int(least_size <= 1) * node + keys_added(changes, level)
+      }
+    }
+
     if least_size > 1 {
       level = @forest.level_with_more_than(node, least_size - 1) else continue
       if not @forest.is_leader(node, level) {
@@ -250,4 +293,50 @@ pub spec fn Groups.are_strays(self, keys: [K], level: Level, least_size: Int) ->
   (every key: K {
     keys.count_of(key) == Int(@has(key) and not @is_large(key, level, least_size))
   }) and every i in 1..keys.size { keys[i - 1] <= keys[i] }
+}
+
+// The totals after some steps of a profile. Before the first, every key is alone.
+pub spec fn Groups.totals_after(self, steps: [ProfileStep<Level>], least_size: Int) -> (Int, Int) {
+  alone = if least_size <= 1 { @key_count() } else { 0 }
+  if steps.last() is some(step) { (step.groups, step.keys) } else { (alone, alone) }
+}
+
+// The totals change at each step, and nowhere else.
+pub spec fn Groups.is_profile(self, steps: [ProfileStep<Level>], least_size: Int) -> Bool {
+  @is_profile_up_to(none, steps, least_size)
+}
+
+pub spec fn Groups.is_profile_up_to(
+  self,
+  end: Level?,
+  steps: [ProfileStep<Level>],
+  least_size: Int,
+) -> Bool {
+  @holds_until(end, steps, least_size) and every i, step in steps {
+    @holds_until(step.level, steps[..i], least_size)
+      and is_later(@totals_after(steps[..i], least_size), (step.groups, step.keys))
+  }
+}
+
+// The last step is below `end`, and has the totals of every level from its own up to there.
+pub spec fn Groups.holds_until(
+  self,
+  end: Level?,
+  steps: [ProfileStep<Level>],
+  least_size: Int,
+) -> Bool {
+  start = steps.last()?.level
+  (end is not some(high) or (high == high and (start is not some(low) or low < high)))
+    and every level: Level {
+      if level == level
+          and (start is not some(low) or low <= level)
+          and (end is not some(high) or level < high) {
+        @totals_at(level, least_size) == @totals_after(steps, least_size)
+      }
+    }
+}
+
+// As the level rises, the totals only change by gaining keys, or else by losing groups.
+pub spec fn is_later(before: (Int, Int), after: (Int, Int)) -> Bool {
+  after.1 > before.1 or (after.1 == before.1 and after.0 < before.0)
 }

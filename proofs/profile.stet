@@ -1,0 +1,99 @@
+part of thresholds
+
+spec fn groups_added<Level: Ordered + Owned>(changes: [Change<Level>], level: Level) -> Int {
+  changes.sum(change => if change.level <= level { change.effect.groups } else { 0 })
+}
+
+spec fn keys_added<Level: Ordered + Owned>(changes: [Change<Level>], level: Level) -> Int {
+  changes.sum(change => if change.level <= level { change.effect.keys } else { 0 })
+}
+
+// The changes at or below each level add up to its totals.
+spec fn Groups.are_changes(self, changes: [Change<Level>], least_size: Int) -> Bool {
+  alone = @totals_after([], least_size)
+  (every change in changes { change.level == change.level }) and every level: Level {
+    if level == level {
+      @totals_at(level, least_size)
+        == (alone.0 + groups_added(changes, level), alone.1 + keys_added(changes, level))
+    }
+  }
+}
+
+// The totals once some changes have been made.
+spec fn Groups.totals_by(self, changes: [Change<Level>], least_size: Int) -> (Int, Int) {
+  alone = @totals_after([], least_size)
+  (
+    alone.0 + changes.sum(change => change.effect.groups),
+    alone.1 + changes.sum(change => change.effect.keys),
+  )
+}
+
+// Whether a level is at or above just the first so many of the sorted changes.
+spec fn splits_at<Level: Ordered + Owned>(changes: [Change<Level>], at: Int, level: Level) -> Bool {
+  0 <= at <= changes.size
+    and level == level
+    and (at == 0 or changes[at - 1].level <= level)
+    and (at == changes.size or level < changes[at].level)
+}
+
+proof fn Groups.sorted_changes_add_up(
+  self,
+  unsorted: [Change<Level>],
+  changes: [Change<Level>],
+  least_size: Int,
+) {
+  require @are_changes(unsorted, least_size), is_permutation(changes, unsorted)
+  require every i in 0..changes.size {
+    every j in 0..i { changes[j].level <= changes[i].level }
+  }
+
+  claim every at in 0..changes.size + 1 {
+    every level: Level {
+      if splits_at(changes, at, level) {
+        @totals_at(level, least_size) == @totals_by(changes[..at], least_size)
+      }
+    }
+  } by {
+    permutation_sum(changes, unsorted, change => if change.level <= level {
+      change.effect.groups
+    } else {
+      0
+    })
+
+    permutation_sum(changes, unsorted, change => if change.level <= level {
+      change.effect.keys
+    } else {
+      0
+    })
+
+    only_those_below_count(changes, at, level)
+  }
+}
+
+proof fn only_those_below_count<Level: Ordered + Owned>(
+  changes: [Change<Level>],
+  at: Int,
+  level: Level,
+) {
+  require 0 <= at <= changes.size,
+    every i, change in changes { (change.level <= level) == (i < at) }
+  claim groups_added(changes, level) == changes[..at].sum(change => change.effect.groups)
+  claim keys_added(changes, level) == changes[..at].sum(change => change.effect.keys)
+
+  prove identical(changes, changes[..at] + changes[at..])
+}
+
+// A level that's at or above just the first so many steps has the totals of the last of them.
+internal proof fn Groups.step_holds(
+  self,
+  steps: [ProfileStep<Level>],
+  at: Int,
+  level: Level,
+  least_size: Int,
+) {
+  require @is_profile(steps, least_size), 0 <= at <= steps.size, level == level
+  require at == 0 or steps[at - 1].level <= level, at == steps.size or not steps[at].level <= level
+  claim @totals_at(level, least_size) == @totals_after(steps[..at], least_size)
+
+  prove @holds_until(steps.get(at)?.level, steps[..at], least_size)
+}
