@@ -143,6 +143,23 @@ pub proof fn the_profile_has_every_total<K: Key + Ordered + Copy + Owned, Level:
   }
 }
 
+// A level is in a stretch exactly when it lists that many large groups.
+pub proof fn stretches_are_those_listed<K: Key + Ordered + Copy + Owned, Level: Ordered + Copy + Owned>(
+  groups: Groups<K, Level>,
+  level: Level,
+  count: Int,
+  least_size: Int,
+) {
+  claim if groups.stretches(count, least_size) returns stretches
+      and groups.large_groups(level, least_size) returns large {
+    (large.size == count) == any stretch in stretches { stretch.covers(level) }
+  }
+
+  if groups.large_groups(level, least_size) returns large {
+    groups.large_groups_are_counted(large, level, least_size)
+  }
+}
+
 pub proof fn no_key_becomes_a_stray<K: Key + Ordered + Copy + Owned, Level: Ordered + Copy + Owned>(
   groups: Groups<K, Level>,
   key: K,
@@ -308,6 +325,7 @@ proof fn use_every_law<K: Key + Ordered + Copy + Owned, Level: Ordered + Copy + 
     no_key_is_lost_or_listed_twice(one, a, level, 2)
     totals_are_those_listed(one, level, 2)
     the_profile_has_every_total(one, level, 2)
+    stretches_are_those_listed(one, level, 1, 2)
     no_key_becomes_a_stray(one, a, level, level, 2)
     a_key_is_a_stray_until_its_level(one, a, level, 2)
     if differ_only_in_order(one, other) {

@@ -143,19 +143,31 @@ pub fn Groups.profile(self, least_size: Int) -> List<ProfileStep<Level>> {
 // Returns every stretch of levels that has exactly `count` large groups, from the lowest. Each is
 // as long as it can be.
 pub fn Groups.stretches(self, count: Int, least_size: Int) -> List<Stretch<Level>> {
+  claim never panics except ["deep recursion"]
+  claim terminates
+  claim @are_stretches(result, count, least_size)
+
+  steps = @profile(least_size)
   alone = @totals_alone(least_size)
   var stretches = List<Stretch<Level>>(), keys = alone.keys
   var started: StretchStart<Level>? = if alone.groups == count { :below_every_link } else { none }
-  for step in @profile(least_size) {
+  proof @stretches_begin(steps, started, count, least_size)
+  for at, step in steps {
+    invariant keys == @totals_after(steps[..at], least_size).1
+    invariant @are_stretches_so_far(steps, at, stretches, started, keys, count, least_size)
+
+    spec (ended, open) = (stretches, started)
     if step.groups == count {
       if started is none { started = :at(step.level) }
     } else if started.take() is some(start) {
       stretches.push(Stretch { start, end: :at(step.level), keys })
     }
 
+    proof @stretches_go_on(steps, at, ended, open, keys, stretches, started, count, least_size)
     keys = step.keys
   }
 
+  proof @stretches_end(steps, stretches, started, keys, count, least_size)
   if started is some(start) { stretches.push(Stretch { start, end: :never, keys }) }
   stretches
 }
@@ -339,4 +351,62 @@ pub spec fn Groups.holds_until(
 // As the level rises, the totals only change by gaining keys, or else by losing groups.
 pub spec fn is_later(before: (Int, Int), after: (Int, Int)) -> Bool {
   after.1 > before.1 or (after.1 == before.1 and after.0 < before.0)
+}
+
+pub spec fn Stretch.covers<Level: Ordered + Owned>(self, level: Level) -> Bool {
+  level == level
+    and (@start is not :at(start) or start <= level)
+    and (@end is not :at(end) or level < end)
+}
+
+// The list has every stretch just once, in order. Each ends at a level that has another number of
+// large groups, and the next starts above that, so none could be longer.
+pub spec fn Groups.are_stretches(
+  self,
+  stretches: [Stretch<Level>],
+  count: Int,
+  least_size: Int,
+) -> Bool {
+  (every stretch in stretches {
+    @is_unbroken(stretch, count, least_size)
+      and (stretch.end is not :at(end) or @large_group_count(end, least_size) != count)
+  })
+    and are_in_order(stretches)
+    and (every level: Level {
+      if level == level and @large_group_count(level, least_size) == count {
+        any stretch in stretches { stretch.covers(level) }
+      }
+    })
+    and (@totals_after([], least_size).0 != count
+      or stretches.first()?.start is some(:below_every_link))
+}
+
+// The stretch has `count` large groups throughout, and its keys are the most that they hold.
+pub spec fn Groups.is_unbroken(self, stretch: Stretch<Level>, count: Int, least_size: Int) -> Bool {
+  opaque
+
+  alone = @totals_after([], least_size)
+  (if stretch.start is :at(start) {
+    stretch.covers(start)
+  } else {
+    alone.0 == count and alone.1 <= stretch.keys
+  })
+    and (stretch.end is not :at(end) or end == end)
+    and (every level: Level {
+      if stretch.covers(level) {
+        @large_group_count(level, least_size) == count
+          and @large_key_count(level, least_size) <= stretch.keys
+      }
+    })
+    and ((stretch.start is :below_every_link and stretch.keys == alone.1) or any level: Level {
+      stretch.covers(level) and @large_key_count(level, least_size) == stretch.keys
+    })
+}
+
+pub spec fn are_in_order<Level: Ordered + Owned>(stretches: [Stretch<Level>]) -> Bool {
+  every i in 0..stretches.size {
+    every j in 0..i {
+      stretches[j].end is :at(end) and stretches[i].start is :at(start) and end < start
+    }
+  }
 }

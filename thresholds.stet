@@ -5,7 +5,7 @@
 
 pub module
 
-part strays, proofs/thresholds, proofs/strays, proofs/profile
+part strays, proofs/thresholds, proofs/strays, proofs/profile, proofs/stretches
 
 import ./forest { Forest }
 import ./joining { joined, lowest_joined, merge_count }
