@@ -1,11 +1,11 @@
 // Laws that compare several calls. This file is only here for its proofs, which are checked for
 // the types at its end.
 
-part proofs/order
+part proofs/order, proofs/stray_order
 
 import time
 import ./joining { joined, lowest_joined }
-import ./thresholds { Groups, Growth, size_after }
+import ./thresholds { Groups, Growth, ProfileStep, Stretch, size_after }
 
 // These two don't mention `joined`, so they'd catch a slip in its definition.
 pub proof fn no_link_is_lost<K: Key + Ordered + Copy + Owned, Level: Ordered + Copy + Owned>(
@@ -259,6 +259,76 @@ pub proof fn arrival_order_is_ignored_in_lists<K: Key + Ordered + Copy + Owned, 
   }
 }
 
+pub proof fn arrival_order_is_ignored_for_strays<K: Key + Ordered + Copy + Owned, Level: Ordered + Copy + Owned>(
+  one: Groups<K, Level>,
+  other: Groups<K, Level>,
+  key: K,
+  level: Level,
+  least_size: Int,
+) {
+  require differ_only_in_order(one, other), level == level
+  claim one.totals(level, least_size) == other.totals(level, least_size)
+  claim one.large_from(key, least_size) == other.large_from(key, least_size)
+  claim if one.strays(level, least_size) returns first
+      and other.strays(level, least_size) returns second {
+    first == second
+  }
+
+  claim if one.large_groups(level, least_size) returns first
+      and other.large_groups(level, least_size) returns second {
+    first == second
+  }
+
+  same_joins(one, other)
+  same_strays(one, other, least_size)
+  same_totals(one, other, least_size)
+  if one.large_from(key, least_size) is :at(lowest) {
+    prove other.is_large(key, lowest, least_size)
+  }
+
+  if other.large_from(key, least_size) is :at(lowest) {
+    prove one.is_large(key, lowest, least_size)
+  }
+
+  if one.strays(level, least_size) returns first
+      and other.strays(level, least_size) returns second {
+    permutation_sorted(first, second, (x, y) => x < y)
+  }
+
+  if one.large_groups(level, least_size) returns first
+      and other.large_groups(level, least_size) returns second {
+    same_large_groups(one, other, first, second, level, least_size)
+  }
+}
+
+pub proof fn arrival_order_is_ignored_across_levels<K: Key + Ordered + Copy + Owned, Level: Ordered + Copy + Owned>(
+  one: Groups<K, Level>,
+  other: Groups<K, Level>,
+  count: Int,
+  least_size: Int,
+) {
+  require differ_only_in_order(one, other)
+  claim if one.profile(least_size) returns first and other.profile(least_size) returns second {
+    first == second
+  }
+
+  claim if one.stretches(count, least_size) returns first
+      and other.stretches(count, least_size) returns second {
+    first == second
+  }
+
+  same_joins(one, other)
+  same_totals(one, other, least_size)
+  if one.profile(least_size) returns first and other.profile(least_size) returns second {
+    same_profile(one, other, first, second, least_size)
+  }
+
+  if one.stretches(count, least_size) returns first
+      and other.stretches(count, least_size) returns second {
+    same_stretches(one, other, first, second, count, least_size)
+  }
+}
+
 // A generic function is proved only for the types that something calls it with. These have each
 // call and each law proved for Ints, floats, dates and pairs.
 pub fn use_ints(seed: u64, a: Int, b: Int, level: Int, count: Int) {
@@ -331,6 +401,8 @@ proof fn use_every_law<K: Key + Ordered + Copy + Owned, Level: Ordered + Copy + 
     if differ_only_in_order(one, other) {
       arrival_order_is_ignored(one, other, a, b, level, 1)
       arrival_order_is_ignored_in_lists(one, other, a, level)
+      arrival_order_is_ignored_for_strays(one, other, a, level, 2)
+      arrival_order_is_ignored_across_levels(one, other, 1, 2)
     }
   }
 }

@@ -142,8 +142,9 @@ proof fn is_listed_by_both<K: Key + Ordered + Copy + Owned, Level: Ordered + Cop
   groups: [List<K>],
   level: Level,
 ) {
-  require join_alike(one, other), other.are_all_groups(groups, level)
-  require group.size > 0, one.has(group[0]), one.is_group_of(group, group[0], level)
+  require group.size > 0, one.is_group_of(group, group[0], level)
+  require join_alike(one, other), any each in groups { each.has(group[0]) }
+  require every each in groups { each.size > 0 and other.is_group_of(each, each[0], level) }
   claim groups.has(group)
 
   if groups.first_where(each => each.has(group[0])) is some(found) {
