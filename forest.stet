@@ -416,7 +416,6 @@ internal spec fn Forest.member_count(self, node: Int, level: Level) -> Int {
   opaque
 
   claim result <= @size()
-  claim if 0 <= node < @size() { result > 0 }
 
   range_list(0, @size()).count(other => @are_together(node, other, level))
 }

@@ -187,6 +187,7 @@ pub fn Groups.large_from(self, key: K, least_size: Int) -> LargeFrom<Level> {
 
   node = @keys.position(key) else return :unknown_key
   proof @counts_agree(key, node)
+  proof @forest.no_group_is_empty(node)
   if least_size <= 1 { return :always }
   if least_size > @keys.size { return :never }
   if @forest.level_with_more_than(node, least_size - 1) is some(level) {
@@ -206,18 +207,7 @@ fn Groups.totals_alone(self, least_size: Int) -> Totals {
 fn Groups.changes(self, least_size: Int) -> List<Change<Level>> {
   claim @are_changes(result, least_size)
 
-  prove every level: Level {
-    if level == level {
-      @totals_at(level, least_size)
-        == (
-          @forest.large_leaders(@keys.size, level, least_size),
-          @forest.large_members(@keys.size, level, least_size),
-        )
-    }
-  } by {
-    @large_nodes_are_large_keys(level, least_size)
-  }
-
+  proof @totals_are_the_forests(least_size)
   var changes = List<Change<Level>>()
   if least_size > @keys.size { return changes }
   for node in 0..@keys.size {
@@ -236,6 +226,7 @@ fn Groups.changes(self, least_size: Int) -> List<Change<Level>> {
       }
     }
 
+    proof @forest.no_group_is_empty(node)
     if least_size > 1 {
       level = @forest.level_with_more_than(node, least_size - 1) else continue
       if not @forest.is_leader(node, level) {

@@ -19,6 +19,15 @@ internal spec fn Forest.led_by_large(self, end: Int, level: Level, least_size: I
     .count(node => @member_count(node, level) >= least_size and @leader_of(node, level) < end)
 }
 
+internal proof fn Forest.no_group_is_empty(self, node: Int) {
+  require 0 <= node < @size()
+  claim every level: Level { @member_count(node, level) > 0 } by {
+    // The node is in its own group. An importer's proof, which starts afresh, needs to be told.
+    prove range_list(0, @size())[node] == node
+    count_range(range_list(0, @size()), other => @are_together(node, other, level))
+  }
+}
+
 internal proof fn Forest.leader_is_a_member(self, node: Int, level: Level) {
   require is_ranked(@nodes), 0 <= node < @size(), level == level
 

@@ -19,6 +19,20 @@ spec fn Groups.are_changes(self, changes: [Change<Level>], least_size: Int) -> B
   }
 }
 
+proof fn Groups.totals_are_the_forests(self, least_size: Int) {
+  claim every level: Level {
+    if level == level {
+      @totals_at(level, least_size)
+        == (
+          @forest.large_leaders(@keys.size, level, least_size),
+          @forest.large_members(@keys.size, level, least_size),
+        )
+    }
+  } by {
+    @large_nodes_are_large_keys(level, least_size)
+  }
+}
+
 // The totals once some changes have been made.
 spec fn Groups.totals_by(self, changes: [Change<Level>], least_size: Int) -> (Int, Int) {
   alone = @totals_after([], least_size)
