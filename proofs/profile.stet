@@ -68,18 +68,6 @@ proof fn Groups.sorted_changes_add_up(
       }
     }
   } by {
-    permutation_sum(changes, unsorted, change => if change.level <= level {
-      change.effect.groups
-    } else {
-      0
-    })
-
-    permutation_sum(changes, unsorted, change => if change.level <= level {
-      change.effect.keys
-    } else {
-      0
-    })
-
     only_those_below_count(changes, at, level)
   }
 }
@@ -93,8 +81,6 @@ proof fn only_those_below_count<Level: Ordered + Owned>(
     every i, change in changes { (change.level <= level) == (i < at) }
   claim groups_added(changes, level) == changes[..at].sum(change => change.effect.groups)
   claim keys_added(changes, level) == changes[..at].sum(change => change.effect.keys)
-
-  prove identical(changes, changes[..at] + changes[at..])
 }
 
 // A level that's at or above just the first so many steps has the totals of the last of them.
@@ -108,6 +94,4 @@ internal proof fn Groups.step_holds(
   require @is_profile(steps, least_size), 0 <= at <= steps.size, level == level
   require at == 0 or steps[at - 1].level <= level, at == steps.size or not steps[at].level <= level
   claim @totals_at(level, least_size) == @totals_after(steps[..at], least_size)
-
-  prove @holds_until(steps.get(at)?.level, steps[..at], least_size)
 }

@@ -88,13 +88,11 @@ proof fn same_large_groups<K: Key + Ordered + Copy + Owned, Level: Ordered + Cop
 
   same_strays(one, other, least_size)
   prove every group in first { second.has(group) } by {
-    prove group.has(group[0]) and other.is_large(group[0], level, least_size)
     is_listed_by_both(one, other, group, second, level)
   }
 
   // The same goes the other way around.
   prove every group in second { first.has(group) } by {
-    prove group.has(group[0]) and one.is_large(group[0], level, least_size)
     is_listed_by_both(other, one, group, first, level)
   }
 
@@ -118,9 +116,6 @@ proof fn same_profile<K: Key + Ordered + Copy + Owned, Level: Ordered + Copy + O
   }
 
   prove first.get(min(first.size, second.size)) == second.get(min(first.size, second.size))
-  prove every at in 0..first.size { first[at] == second[at] } by {
-    prove first.get(at) == second.get(at)
-  }
 }
 
 // Both profiles have the same next step, or neither has one.
@@ -172,7 +167,6 @@ proof fn has_the_step<K: Key + Ordered + Copy + Owned, Level: Ordered + Copy + O
     other.step_holds(second, at, level, least_size)
   } else if second[at].level == level {
     prove other.holds_until(second.get(at + 1)?.level, second[..at + 1], least_size)
-    other.step_holds(second, at + 1, level, least_size)
   }
 }
 
@@ -191,11 +185,6 @@ proof fn same_stretches<K: Key + Ordered + Copy + Owned, Level: Ordered + Copy +
 
   prove every at in 0..min(first.size, second.size) + 1 { first.get(at) == second.get(at) } by {
     same_stretch(one, other, first, second, count, least_size, at)
-  }
-
-  prove first.get(min(first.size, second.size)) == second.get(min(first.size, second.size))
-  prove every at in 0..first.size { first[at] == second[at] } by {
-    prove first.get(at) == second.get(at)
   }
 }
 
@@ -229,12 +218,8 @@ proof fn same_stretch<K: Key + Ordered + Copy + Owned, Level: Ordered + Copy + O
   }
 
   if at < first.size {
-    prove first[at].start == second[at].start
     ends_no_later(one, other, first[at], second[at], count, least_size)
     ends_no_later(other, one, second[at], first[at], count, least_size)
-    prove first[at].end == second[at].end
-    holds_no_fewer(one, other, first[at], second[at], count, least_size)
-    holds_no_fewer(other, one, second[at], first[at], count, least_size)
   }
 }
 
@@ -262,7 +247,6 @@ proof fn starts_no_later<K: Key + Ordered + Copy + Owned, Level: Ordered + Copy 
     if second.find_where(stretch => stretch.covers(start)) is some(found) {
       if at > 0 { prove other.is_unbroken(second[at - 1], count, least_size) }
       if at < second.size { prove other.is_unbroken(second[at], count, least_size) }
-      prove found >= at
     }
   }
 }
@@ -279,19 +263,4 @@ proof fn ends_no_later<K: Key + Ordered + Copy + Owned, Level: Ordered + Copy + 
   require one.is_unbroken(first, count, least_size), other.is_unbroken(second, count, least_size)
   require first.end is not :at(end) or one.large_group_count(end, least_size) != count
   claim if first.end is :at(end) { end == end and second.end is :at(own) and own <= end }
-
-  if first.end is :at(end) { prove not second.covers(end) }
-}
-
-proof fn holds_no_fewer<K: Key + Ordered + Copy + Owned, Level: Ordered + Copy + Owned>(
-  one: Groups<K, Level>,
-  other: Groups<K, Level>,
-  first: Stretch<Level>,
-  second: Stretch<Level>,
-  count: Int,
-  least_size: Int,
-) {
-  require count_alike(one, other, least_size), first.start == second.start, first.end == second.end
-  require one.is_unbroken(first, count, least_size), other.is_unbroken(second, count, least_size)
-  claim first.keys <= second.keys
 }

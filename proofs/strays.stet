@@ -47,10 +47,6 @@ internal proof fn Groups.in_one_large_group(
   } by {
     @first_is_lowest(group, key, level)
   }
-
-  if large.find_where(group => group.has(key)) is some(at) {
-    count_differs_at(large, at, group => group.has(key), _ => false)
-  }
 }
 
 // It makes no difference whether a large group is counted by its leader or by its lowest key.
@@ -77,8 +73,6 @@ proof fn Groups.large_nodes_are_large_keys(self, level: Level, least_size: Int) 
   )
   prove every node, key in keys {
     (@lowest_node(node, level) == node) == (lowest_joined(@links, key, level) == key)
-  } by {
-    @pair_up(node, level)
   }
 }
 
@@ -178,9 +172,7 @@ internal proof fn Groups.large_groups_are_counted(
   }
 
   prove every group in large { lowest.has(group[0]) } by { prove group.has(group[0]) }
-  prove every key in lowest { firsts.has(key) } by {
-    if large.find_where(group => group.has(key)) is some(at) { prove firsts[at] == key }
-  }
+  prove every key in lowest { firsts.has(key) }
 
   pigeonhole(firsts, key => key, lowest)
   pigeonhole(lowest, key => key, firsts)

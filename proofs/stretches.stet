@@ -65,8 +65,6 @@ proof fn Groups.stretches_begin(
   require if alone.0 == count { open is some(:below_every_link) } else { open is none }
 
   claim @are_stretches_so_far(steps, 0, [], open, Size(alone.1), count, least_size)
-
-  prove @holds_until(steps.get(0)?.level, steps[..0], least_size)
 }
 
 proof fn Groups.stretches_go_on(
@@ -99,9 +97,9 @@ proof fn Groups.stretches_go_on(
   claim @are_stretches_so_far(steps, at + 1, now_ended, now_open, steps[at].keys, count, least_size)
 
   step = steps[at]
-  prove @holds_until(step.level, steps[..at], least_size) and keys <= step.keys
-  prove @holds_until(steps.get(at + 1)?.level, steps[..at + 1], least_size)
-  prove @totals_at(step.level, least_size) == (step.groups, step.keys)
+
+  // The step's totals hold up to the next one, and it has at least as many keys as any before it.
+  prove @holds_until(steps.get(at + 1)?.level, steps[..at + 1], least_size) and keys <= step.keys
   if now_open is some(start) {
     longer = cut_short(steps, at + 1, start, step.keys)
     prove longer.covers(step.level)
