@@ -97,18 +97,22 @@ These are proved for Text keys with Int, F64, Date or `(Int, F64)` levels, and f
 - A link that's called redundant changes nothing, and any other changes an answer. A link is refused only for NaN, and then changes nothing.
 - A link's keys are together from its level up, and keys are apart unless a chain of links at or below the level connects them.
 - Keys that are together at one level are together at every higher one, and the number of groups never rises with the level.
+- At every level and least size, each key is either in `strays` or in exactly one of the `large_groups`, as the size of its group decides. Both lists are sorted, and `totals` counts those groups and their keys.
+- A key that isn't a stray at one level isn't one at a higher level, and it's a stray exactly below the level that `large_from` gives.
+- `profile` has one step at each level where the totals change, with the totals there, and no other steps.
+- The `stretches` cover exactly the levels that have that many large groups. They're in order, none could be longer, and each one's `keys` is the most that large groups hold in it.
 - The same keys and links give equal answers to every question, whatever their order and the seed. Equal means `==`, so one answer may say 0.0 where the other says -0.0. What `link` itself returns does depend on the links before it.
 - Every call ends, and none panics, unless it runs out of memory or stack. The only recursions go down balanced trees, which are never more than 113 levels high.
 
 ### In your program
-`stet add` reports 4 calls of `panic`, 31 unproved guards and 8 loops that may not terminate, because it counts them without the package's claims. For the types above, the claims rule out all but running out of stack. The guards stay in your build, so for other types, indexes and sums are checked at run time.
+`stet add` reports 4 calls of `panic`, 35 unproved guards and 8 loops that may not terminate, because it counts them without the package's claims. For the types above, the claims rule out all but running out of stack. The guards stay in your build, so for other types, indexes and sums are checked at run time.
 
 A program that says `must not panic` or `must terminate` can't be released with this package. `must only panic explicitly` works, and so does a `claim terminates` or `claim never panics except ["deep recursion"]` on your own function that calls it.
 
 A program with no claims about the package needs none of its proofs. If your claims rely on it, `stet prove` repeats the proofs for your types, which takes some tens of seconds. That has also passed for levels of `Duration`, `Moment`, `Decimal`, `u8`, `F32`, `Text` and `(F64, Int)`, for records as keys and levels, and for pairs and lists of bytes as keys. It fails for levels that are lists, so those are only tested.
 
 ## What's only tested
-- That the forest stays shallow, which rests on its random ranks and is what makes the calls fast. That includes links that your program draws from the same seed. Times are only measured.
-- That a program can add the package and release it with unusual types, or prove its own claims from the package's (test/importers.sh).
+- That the forest stays shallow, which rests on its random ranks and is what makes the calls fast. That includes links that your program draws from the same seed. Times are only measured, including those of the calls about strays.
+- That a program can add the package and release it with unusual types, or prove its own claims from the package's (test/importers.sh). That script also runs this page's examples.
 
-Every call is also compared with a model that keeps all the links and starts over for each question, on generated links with ties, repeats and cycles. Those have Int and Text keys, and levels that are Ints, floats, pairs or lists, with both zeros, infinities and NaN. Inputs of 100,000 keys are compared with an ordinary union-find.
+Every call is also compared with a model that keeps all the links and starts over for each question, on generated links with ties, repeats and cycles. Those have Int and Text keys, and levels that are Ints, floats, pairs or lists, with both zeros, infinities and NaN. The calls about strays are compared at every least size and count. Inputs of 100,000 keys are compared with an ordinary union-find, and test/long_chain.stet asks about strays on 200,000 keys with nearly as many levels.
