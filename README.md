@@ -113,6 +113,7 @@ A program with no claims about the package needs none of its proofs. If your cla
 
 ## What's only tested
 - That the forest stays shallow, which rests on its random ranks and is what makes the calls fast. That includes links that your program draws from the same seed. Times are only measured, including those of the calls about strays.
-- That a program can add the package and release it with unusual types, or prove its own claims from the package's (test/importers.sh). That script also runs this page's examples.
+- That a program can add the package and release it with unusual types, or prove its own claims from the package's (test/importers.sh and test/importer_strays.sh).
+- That this page's examples print what they say (test/readme.sh).
 
 Every call is also compared with a model that keeps all the links and starts over for each question, on generated links with ties, repeats and cycles. Those have Int and Text keys, and levels that are Ints, floats, pairs or lists, with both zeros, infinities and NaN. The calls about strays are compared at every least size and count. Inputs of 100,000 keys are compared with an ordinary union-find, and test/long_chain.stet asks about strays on 200,000 keys with nearly as many levels.

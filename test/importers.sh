@@ -10,15 +10,6 @@ stet new "$work/user" tool empty
 cd "$work/user"
 stet add "$package" local/thresholds
 
-# Each example in the README prints what its comments say.
-for example in 1 2; do
-  awk -v wanted="$example" '/^```/ { is_inside = /stet/ && ++seen == wanted; next } is_inside' \
-    "$package/README.md" > src/main.stet
-  stet run src/main.stet > printed
-  test -s printed
-  sed -n 's|.*Console.print(.*)  // ||p' src/main.stet | diff - printed
-done
-
 # A program with no claims mustn't have to repeat the package's proofs, which don't go through for
 # lists of floats. A `must` line about panics would make it, as would a `proved require` on a `pub`
 # function.
@@ -75,21 +66,9 @@ fn merge(edit groups: Groups<Text, Score>, a: Text, b: Text, score: Score) -> Bo
     and groups.cutoff(groups.key_count()) is :below_every_link
 }
 
-fn has_no_strays(groups: Groups<Text, Score>, key: Text, score: Score) -> Bool {
-  claim never panics except ["deep recursion"]
-  claim terminates
-  claim if score == score { succeeds and result }
-
-  _ = (groups.large_groups(score, 1), groups.profile(1), groups.stretches(1, 1))
-  groups.totals(score, 1).keys <= groups.key_count()
-    and not groups.strays(score, 1).has(key)
-    and groups.large_from(key, 1) is :always | :unknown_key
-}
-
 fn main() {
   var groups = Groups<Text, Score>.new()
   Console.print("{merge(edit groups, "a", "b", (1, 2.0))}")
-  Console.print("{has_no_strays(groups, "a", (1, 2.0))}")
 }
 STET
 stet prove --thorough
