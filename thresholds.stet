@@ -17,6 +17,9 @@ pub type Groups<K: Key + Ordered + Copy + Owned, Level: Ordered + Copy + Owned> 
   // A key's position here is the number of its node in the forest.
   keys: Map<K, ()>,
   forest: Forest<Level>,
+  // Each node's place in the order that keys were given to `add`. Only `add` extends this list.
+  places: List<Size?>,
+  next_place: Size,
   // Every link that was accepted, even the redundant ones. Only the proofs keep these.
   pub readonly links: ProofOnly<List<Link<K, Level>>>,
 }
@@ -68,7 +71,7 @@ pub fn Groups.new(seed: u64 = 0) -> Groups<K, Level> {
   claim terminates
   claim result.key_count() == 0 and result.links.size == 0
 
-  Groups { keys: Map(), forest: Forest.new(seed), links: proof_only([]) }
+  Groups { keys: Map(), forest: Forest.new(seed), places: [], next_place: 0, links: proof_only([]) }
 }
 
 pub fn Groups.key_count(self) -> Size {
@@ -85,14 +88,19 @@ pub fn Groups.has(self, key: K) -> Bool {
   @keys.has(key)
 }
 
-// Adds a key that's alone until it's linked. If the key is already there, this does nothing.
+// Adds a key that's alone until it's linked, and gives it the next place in the order that picks
+// originals. A key that a link brought in only gets its place, and one that has a place keeps it.
 pub fn Groups.add(edit self, key: K) {
   claim never panics
   claim terminates
   claim every other: K { @has(other) == (other == key or (old self).has(other)) }
   claim identical(@links, old @links)
 
-  _ = @node_or_add(key)
+  node = @node_or_add(key)
+  if @place(node) is not none { return }
+  @places.grow_to(@keys.size, none)
+  @places[node] = @next_place
+  @next_place += 1
 }
 
 // Puts two keys together from the given level up, and adds either one that's new.
@@ -194,6 +202,20 @@ pub fn Groups.group(self, key: K, level: Level) -> List<K>? fails UnorderedLevel
   keys.sort()
   proof @listed_keys_are_counted(keys, key, level)
   keys
+}
+
+// Returns the key in a key's group that was given to `add` first, or none for an unknown key. If
+// the group's keys were only ever linked, it's the lowest, so the order of the links doesn't
+// matter.
+pub fn Groups.original(self, key: K, level: Level) -> K? fails UnorderedLevel {
+  check_level(level)
+  node = try @keys.position(key)
+  var first = node
+  for member in @forest.group(node, level) {
+    if @precedes(member, first) { first = member }
+  }
+
+  @keys.key_at(first)
 }
 
 // Returns all the groups at a level. Each is in ascending order, and so are their first keys.
@@ -299,6 +321,17 @@ fn Groups.leader(self, key: K, level: Level) -> Size? {
   claim terminates
 
   @forest.leader(try @keys.position(key), level)
+}
+
+fn Groups.place(self, node: Size) -> Size? { try @places.get(node) }
+
+fn Groups.precedes(self, a: Size, b: Size) -> Bool {
+  match (@place(a), @place(b)) {
+    (some(first), some(second)) => first < second
+    (some(_), none) => true
+    (none, some(_)) => false
+    (none, none) => @keys.key_at(a) < @keys.key_at(b)
+  }
 }
 
 fn Groups.node_or_add(edit self, key: K) -> Size {

@@ -54,6 +54,32 @@ test "any order of the same links gives the same answers, with or without the re
   compare_two_orders(steps, seed, names, zeros)
 }
 
+test "no answer depends on whether a link arrives before or after its keys are added" (
+  steps: Steps,
+  seed: u64,
+) {
+  var model = Model<Int, Int> {}, groups = Groups<Int, Int>.new(seed), rng = random.new(seed)
+  var moved = steps.filter(step => step is :add(_))
+  for step in steps {
+    match step {
+      :add(key) => model.add(key)
+      :link(a, b, level) => {
+        model.add_link(Link { a, b, level })
+        moved.insert(rng.below(moved.size + 1), :link(b, a, level))
+      }
+    }
+  }
+
+  for step in moved {
+    match step {
+      :add(key) => groups.add(key)
+      :link(a, b, level) => _ = groups.link(a, b, level)
+    }
+  }
+
+  expect_same_answers(groups, model, numbers, int_levels)
+}
+
 test "deeper forests agree with the model" {
   var rng = random.new(each(0..4))
   level_count = each(3, 12, 1000)
@@ -61,6 +87,12 @@ test "deeper forests agree with the model" {
   for _ in 0..50 {
     link = Link { a: rng.below(24), b: rng.below(24), level: rng.below(level_count) }
     link_both(edit groups, edit model, link)
+  }
+
+  for _ in 0..12 {
+    key = rng.below(24)
+    groups.add(key)
+    model.add(key)
   }
 
   expect_same_answers(groups, model, List.filled_by(25, key => key), [-1])
@@ -93,7 +125,7 @@ fn compare_each_step<K: Key + Ordered + Copy + Owned, Level: Ordered + Copy + Ow
     match step {
       :add(key) => {
         groups.add(keys[key])
-        model.keys.add(keys[key])
+        model.add(keys[key])
       }
       :link(a, b, level) =>
         link_both(edit groups, edit model, Link { a: keys[a], b: keys[b], level: levels[level] })
@@ -179,6 +211,7 @@ fn expect_same_answers<K: Key + Ordered + Copy + Owned, Level: Ordered + Copy + 
     for (level, expected) in layers {
       group = expected.first_where(each => each.has(a))
       expect groups.group(a, level) == group and groups.group_size(a, level) == group?.size
+      expect groups.original(a, level) == model.original(group else [])
     }
 
     for b in keys {

@@ -6,6 +6,13 @@ pub data Link<K: Owned, Level: Owned> { a: K, b: K, level: Level }
 pub data Model<K: Key + Ordered + Copy + Owned, Level: Ordered + Copy + Owned> {
   keys: Set<K> = Set(),
   links: List<Link<K, Level>> = [],
+  // The key of each call of `add`, with repeats.
+  added: List<K> = [],
+}
+
+pub fn Model.add(edit self, key: K) {
+  @keys.add(key)
+  @added.push(key)
 }
 
 pub fn Model.add_link(edit self, link: Link<K, Level>) {
@@ -25,6 +32,15 @@ pub fn Model.groups(self, level: Level) -> List<List<K>> {
   }
 
   groups.sorted()
+}
+
+// The key in a group that was added first, or its lowest if they were all only linked.
+pub fn Model.original(self, group: [K]) -> K? {
+  for key in @added {
+    if group.has(key) { return key }
+  }
+
+  group.min()
 }
 
 // The levels at which something may change, in ascending order.
