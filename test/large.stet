@@ -27,6 +27,13 @@ fn random_link(edit rng: random.Rng, keys: Size, levels: Int) -> Link {
   Link { a: rng.below(keys), b: rng.below(keys), level: rng.below(levels) }
 }
 
+// The keys are shuffled, so that a group's original is seldom its lowest key.
+fn adding_order(count: Size) -> List<Int> {
+  var keys = List.filled_by(count, key => key), rng = random.new(11)
+  rng.shuffle(edit keys)
+  keys
+}
+
 type UnionFind { parents: List<Int>, sizes: List<Int>, count: Int }
 
 fn UnionFind.root(self, key: Int) -> Int {
@@ -84,6 +91,8 @@ fn check(shape: Shape, groups: Groups<Int, Int>, links: [Link]) {
       }
     }
 
+    if not has_same_originals(groups, plain, level) { fail WrongAnswer { shape, level } }
+
     grown = growth.last_where(each => each.level <= level)?.size else 1
     if grown != plain.sizes[plain.root(0)] { fail WrongAnswer { shape, level } }
     if step == 3 and groups.all_groups(level).size != plain.count {
@@ -93,6 +102,14 @@ fn check(shape: Shape, groups: Groups<Int, Int>, links: [Link]) {
     least_size = [2, 10, 1, keys / 3][step % 4]
     if not has_same_strays(groups, plain, level, least_size) { fail WrongAnswer { shape, level } }
   }
+}
+
+fn has_same_originals(groups: Groups<Int, Int>, plain: UnionFind, level: Int) -> Bool {
+  keys = adding_order(groups.key_count())
+  [0, keys.size / 2, keys.size - 1].all(
+    key => groups.original(key, level)
+      == keys.first_where(other => plain.root(other) == plain.root(key))
+  )
 }
 
 fn has_same_strays(
@@ -152,6 +169,14 @@ fn time_strays(groups: Groups<Int, Int>, level: Int) -> Text {
     + "stretches {stretches}, large_from {from}"
 }
 
+// At the highest level, a group has nearly every key.
+fn time_original(groups: Groups<Int, Int>) -> Text {
+  keys = groups.key_count()
+  group = time_per_key(keys, () => groups.group(0, Int.max_value())?.size else 0)
+  original = time_per_key(keys, () => groups.original(0, Int.max_value()) else 0)
+  "group {group}, original {original}"
+}
+
 fn time_per_key(keys: Size, call: fn() -> Int fails UnorderedLevel) -> Text {
   time_each(keys, i => if i == 0 { call() } else { 0 })
 }
@@ -166,7 +191,7 @@ fn main() {
   for shape in Shape.all {
     links = links_for(shape, keys)
     var groups = Groups<Int, Int>.new()
-    for key in 0..keys { groups.add(key) }
+    for key in adding_order(keys) { groups.add(key) }
     link = time_each(
       links.size,
       i => Int(groups.link(links[i].a, links[i].b, links[i].level) == :joined),
@@ -176,6 +201,7 @@ fn main() {
     cutoff = time_each(keys, key => Int(groups.cutoff(key * 7919 % keys) == :out_of_reach))
     Console.print("{shape}: link {link}, meeting {meeting}, group_size {size}, cutoff {cutoff}")
     Console.print("  for each key: {time_strays(groups, links[links.size / 2].level)}")
+    Console.print("  for each key: {time_original(groups)}")
     check(shape, groups, links)
   }
 }

@@ -1,5 +1,5 @@
-// Asks every question about strays of a chain of 200,000 keys, which has nearly as many levels. If
-// a question started over for each level or each key, this would take hours.
+// Asks about strays and originals in a chain of 200,000 keys, which has nearly as many levels. If a
+// question started over for each level or each key, this would take hours.
 import random
 import thresholds { Groups, ProfileStep, Stretch, Totals }
 
@@ -9,8 +9,8 @@ const least_size = 10
 type Order = rising | falling | shuffled
 data WrongAnswer { order: Order }
 
-// The keys n - 1 and n are linked at level n.
-fn chain(order: Order) -> Groups<Int, Int> {
+// After some keys are added, the keys n - 1 and n are linked at level n.
+fn chain(order: Order, added: [Int]) -> Groups<Int, Int> {
   var levels = List.filled_by(key_count - 1, i => i + 1), rng = random.new(7)
   match order {
     :rising => {}
@@ -19,6 +19,7 @@ fn chain(order: Order) -> Groups<Int, Int> {
   }
 
   var groups = Groups<Int, Int>.new()
+  for key in added { groups.add(key) }
   for n in levels { _ = groups.link(n - 1, n, n) }
   groups
 }
@@ -34,10 +35,20 @@ fn has_right_answers(groups: Groups<Int, Int>) -> Bool {
     and groups.totals(150_000, least_size) == Totals { groups: 1, keys: 150_001 }
 }
 
+// The keys were added from the highest down.
+fn has_right_originals(groups: Groups<Int, Int>) -> Bool {
+  groups.original(0, 10) == 10
+    and groups.original(50, 10) == 50
+    and groups.original(0, 199_999) == 199_999
+    and List.filled_by(key_count, key => key).all(key => groups.original(key, 10) == max(key, 10))
+}
+
 fn main() {
+  descending = List.filled_by(key_count, i => key_count - 1 - i)
   for order in Order.all {
     start = Clock.monotonic()
-    if not has_right_answers(chain(order)) { fail WrongAnswer { order } }
+    if not has_right_answers(chain(order, added: [])) { fail WrongAnswer { order } }
+    if not has_right_originals(chain(order, added: descending)) { fail WrongAnswer { order } }
     Console.print("{order}: {(Clock.monotonic() - start).ms()} ms")
   }
 }
