@@ -191,6 +191,43 @@ pub proof fn a_key_is_a_stray_until_its_level<K: Key + Ordered + Copy + Owned, L
   }
 }
 
+// A group's original is one of its keys, and every key in the group gets the same one.
+pub proof fn a_group_has_one_original<K: Key + Ordered + Copy + Owned, Level: Ordered + Copy + Owned>(
+  groups: Groups<K, Level>,
+  key: K,
+  other: K,
+  level: Level,
+) {
+  claim if groups.group(key, level) returns some(group)
+      and groups.original(key, level) returns found {
+    found is some(original) and group.has(original)
+  }
+
+  claim if groups.original(key, level) returns some(first)
+      and groups.original(other, level) returns second {
+    groups.are_together(key, other, level) == (second == first)
+  }
+}
+
+// A merged group's original was already the original of one of the groups that it's made of.
+pub proof fn no_copy_becomes_an_original<K: Key + Ordered + Copy + Owned, Level: Ordered + Copy + Owned>(
+  groups: Groups<K, Level>,
+  key: K,
+  low: Level,
+  high: Level,
+) {
+  require low <= high
+  claim if groups.original(key, high) returns some(above)
+      and groups.original(above, low) returns below {
+    groups.are_together(key, above, high) and below == above
+  }
+
+  if groups.original(key, high) returns some(above)
+      and groups.original(above, low) returns some(below) {
+    joining.higher_levels_join_more(groups.links, above, below, low, high)
+  }
+}
+
 // The links may also be repeated or turned around, and the seeds may differ.
 pub spec fn differ_only_in_order<K: Key + Ordered + Copy + Owned, Level: Ordered + Copy + Owned>(
   one: Groups<K, Level>,
@@ -329,6 +366,21 @@ pub proof fn arrival_order_is_ignored_across_levels<K: Key + Ordered + Copy + Ow
   }
 }
 
+// Only the order of the calls of `add` matters, and not where the links come among them.
+pub proof fn arrival_order_is_ignored_for_originals<K: Key + Ordered + Copy + Owned, Level: Ordered + Copy + Owned>(
+  one: Groups<K, Level>,
+  other: Groups<K, Level>,
+  key: K,
+  level: Level,
+) {
+  require differ_only_in_order(one, other), one.has_same_places(other)
+  claim if one.original(key, level) returns first and other.original(key, level) returns second {
+    first == second
+  }
+
+  same_joins(one, other)
+}
+
 // A generic function is proved only for the types that something calls it with. These have each
 // call and each law proved for Ints, floats, dates and pairs.
 pub fn use_ints(seed: u64, a: Int, b: Int, level: Int, count: Int) {
@@ -362,7 +414,7 @@ fn call_everything<K: Key + Ordered + Copy + Owned, Level: Ordered + Copy + Owne
   var groups = Groups<K, Level>.new(seed)
   groups.add(a)
   _ = groups.link(a, b, level)
-  _ = (groups.are_together(a, b, level), groups.meeting(a, b))
+  _ = (groups.are_together(a, b, level), groups.meeting(a, b), groups.original(a, level))
   _ = (groups.group(a, level), groups.group_size(a, level), groups.growth(a))
   _ = (groups.all_groups(level), groups.group_count(level), groups.cutoff(count))
   _ = (groups.large_groups(level, count), groups.strays(level, count), groups.totals(level, count))
@@ -398,11 +450,14 @@ proof fn use_every_law<K: Key + Ordered + Copy + Owned, Level: Ordered + Copy + 
     stretches_are_those_listed(one, level, 1, 2)
     no_key_becomes_a_stray(one, a, level, level, 2)
     a_key_is_a_stray_until_its_level(one, a, level, 2)
+    a_group_has_one_original(one, a, b, level)
+    no_copy_becomes_an_original(one, a, level, level)
     if differ_only_in_order(one, other) {
       arrival_order_is_ignored(one, other, a, b, level, 1)
       arrival_order_is_ignored_in_lists(one, other, a, level)
       arrival_order_is_ignored_for_strays(one, other, a, level, 2)
       arrival_order_is_ignored_across_levels(one, other, 1, 2)
+      if one.has_same_places(other) { arrival_order_is_ignored_for_originals(one, other, a, level) }
     }
   }
 }

@@ -32,6 +32,13 @@ pub type Groups<K: Key + Ordered + Copy + Owned, Level: Ordered + Copy + Owned> 
     }
   }
   claim every level: Level { @forest.merges_up_to(level) == merge_count(@links, level) }
+  claim @places.size <= @keys.size and @next_place == @places.count(place => place is not none)
+  // No place is given out twice.
+  claim every node, place in @places {
+    if place is some(given) {
+      given < @next_place and every other in 0..node { @places[other] != place }
+    }
+  }
 
 // What a link changed.
 pub type Outcome<Level: Owned> =
@@ -70,6 +77,7 @@ pub fn Groups.new(seed: u64 = 0) -> Groups<K, Level> {
   claim never panics
   claim terminates
   claim result.key_count() == 0 and result.links.size == 0
+  claim result.place_count() == 0 and every key: K { result.place_of(key) is none }
 
   Groups { keys: Map(), forest: Forest.new(seed), places: [], next_place: 0, links: proof_only([]) }
 }
@@ -95,6 +103,11 @@ pub fn Groups.add(edit self, key: K) {
   claim terminates
   claim every other: K { @has(other) == (other == key or (old self).has(other)) }
   claim identical(@links, old @links)
+  claim @place_of(key) == ((old self).place_of(key) else (old self).place_count())
+  claim @place_count() == (old self).place_count() + Int((old self).place_of(key) is none)
+  claim every other: K {
+    other == key or @place_of(other) == (old self).place_of(other)
+  }
 
   node = @node_or_add(key)
   if @place(node) is not none { return }
@@ -110,6 +123,7 @@ pub fn Groups.link(edit self, a: K, b: K, level: Level) -> Outcome<Level> fails 
   claim fails == (level != level)
   claim if fails { identical(self, old self) }
   claim if succeeds { identical(@links, old @links + [Link { a, b, level }]) }
+  claim @has_same_places(old self)
   claim if succeeds {
     every key: K { @has(key) == (key == a or key == b or (old self).has(key)) }
   }
@@ -208,10 +222,22 @@ pub fn Groups.group(self, key: K, level: Level) -> List<K>? fails UnorderedLevel
 // the group's keys were only ever linked, it's the lowest, so the order of the links doesn't
 // matter.
 pub fn Groups.original(self, key: K, level: Level) -> K? fails UnorderedLevel {
+  claim never panics except ["deep recursion"]
+  claim terminates
+  claim fails == (level != level)
+  claim if succeeds { (result is not none) == @has(key) }
+  claim if succeeds and result is some(original) { @is_original_of(original, key, level) }
+
   check_level(level)
   node = try @keys.position(key)
+  members = @forest.group(node, level)
   var first = node
-  for member in @forest.group(node, level) {
+  for at, member in members {
+    invariant first < @keys.size and @forest.are_together(node, first, level)
+    invariant every seen in members[..at] {
+      not @comes_before(@keys.key_at(seen), @keys.key_at(first))
+    }
+
     if @precedes(member, first) { first = member }
   }
 
@@ -326,6 +352,9 @@ fn Groups.leader(self, key: K, level: Level) -> Size? {
 fn Groups.place(self, node: Size) -> Size? { try @places.get(node) }
 
 fn Groups.precedes(self, a: Size, b: Size) -> Bool {
+  proved require max(a, b) < @keys.size
+  claim result == @comes_before(@keys.key_at(a), @keys.key_at(b))
+
   match (@place(a), @place(b)) {
     (some(first), some(second)) => first < second
     (some(_), none) => true
@@ -336,6 +365,7 @@ fn Groups.precedes(self, a: Size, b: Size) -> Bool {
 
 fn Groups.node_or_add(edit self, key: K) -> Size {
   claim @keys.position(key) == result and identical(@links, old @links)
+  claim @has_same_places(old self)
   claim every other: K {
     other == key or @keys.position(other) == (old @keys).position(other)
   }
@@ -398,6 +428,30 @@ pub spec fn Groups.is_group_of(self, keys: [K], key: K, level: Level) -> Bool {
   (every other: K {
     keys.count_of(other) == Int(joined(@links, key, other, level))
   }) and every i in 1..keys.size { keys[i - 1] <= keys[i] }
+}
+
+// The number of different keys that have been given to `add`.
+pub spec fn Groups.place_count(self) -> Size { @next_place }
+
+// How many of those came before this key, or none if it isn't one of them.
+pub spec fn Groups.place_of(self, key: K) -> Size? { @place(try @keys.position(key)) }
+
+pub spec fn Groups.has_same_places(self, other: Groups<K, Level>) -> Bool {
+  @place_count() == other.place_count() and every key: K { @place_of(key) == other.place_of(key) }
+}
+
+// Keys come in the order that they were given to `add`, and then the others from the lowest.
+pub spec fn Groups.comes_before(self, a: K, b: K) -> Bool {
+  first = @place_of(a) else @place_count()
+  second = @place_of(b) else @place_count()
+  first < second or (first == second and a < b)
+}
+
+// It's joined to `key`, and no other such key comes before it.
+pub spec fn Groups.is_original_of(self, original: K, key: K, level: Level) -> Bool {
+  @has(original) and joined(@links, key, original, level) and every other: K {
+    if joined(@links, key, other, level) { not @comes_before(other, original) }
+  }
 }
 
 // The list has every group just once, in the order of their first keys.

@@ -30,6 +30,8 @@ fn main() {
   Console.print("{groups.large_groups(level, 2)} {groups.strays(level, 2)}")
   Console.print("{groups.totals(level, 2).keys} {groups.large_from(a, 2) == :at(level)}")
   Console.print("{groups.profile(2).size} {groups.stretches(1, 2).map(stretch => stretch.keys)}")
+  groups.add(b)
+  Console.print("{groups.original(a, level) == b}")
 }
 STET
 stet release
@@ -43,6 +45,7 @@ true true
 [[(0, 1), (2, 3)]] [(4, 5)]
 2 true
 1 [2]
+true
 TEXT
 
 # A program whose own claims rely on every call repeats the proofs, without those saved here.
