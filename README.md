@@ -25,17 +25,38 @@ Keys and levels can be of any types that have `<` and own their data, such as Te
 | Call | What it does |
 |-|-|
 | `link(a, b, level)` | Puts two keys together from that level up, and adds them if they're new. Returns `:joined`, `:lowered(old_level)` or `:redundant`, or `:added_key` for a new key that's linked to itself. |
-| `add(key)` | Adds a key that has no links yet. `has(key)` and `key_count()` say what's there. |
+| `add(key)` | Adds a key, with no links if it's new, and gives it its place in the order that picks originals. `has(key)` and `key_count()` say what's there. |
 | `are_together(a, b, level)` | Says whether two keys are in one group. |
 | `meeting(a, b)` | The lowest level at which they are: `:at(level)`, `:apart` or `:same_key`. |
 | `group(key, level)` | A key's group, sorted. |
 | `group_size(key, level)` | Its size, without listing it. |
 | `growth(key)` | Each level at which a key's group grows, with its size there. |
+| `original(key, level)` | The key in a key's group that was added first. |
 | `all_groups(level)` | Every group, sorted. |
 | `group_count(level)` | How many there are, without listing them. |
 | `cutoff(count)` | The lowest level that has that many groups: `:at(level)`, or `:skipped(level, fewer)` if tied links jump past it. It's `:below_every_link` if the count is the number of keys, and `:out_of_reach` if it's more than that, or fewer than all the links leave. |
 
-A key that was never added is in no group, so `group`, `group_size` and `growth` return none for it. A call that's given NaN as a level fails with `UnorderedLevel`, and changes nothing. Links can't be removed.
+A key that was never added or linked is in no group, so `group`, `group_size`, `growth` and `original` return none for it. A call that's given NaN as a level fails with `UnorderedLevel`, and changes nothing. Links can't be removed.
+
+## Keeping the original
+To merge duplicates, `add` your records oldest first. `original` then names the one to keep from each group, whatever their ids.
+
+```stet
+import local/thresholds { Groups }
+
+fn main() {
+  var records = Groups<Text, Int>.new()
+  for id in ["m", "x", "a"] { records.add(id) }
+  _ = records.link("a", "x", 1)
+  _ = records.link("a", "m", 7)
+  Console.print("{records.original("a", 0) else "unknown"}")  // a
+  Console.print("{records.original("a", 1) else "unknown"}")  // x
+  Console.print("{records.original("a", 7) else "unknown"}")  // m
+  Console.print("{records.original("z", 7) else "unknown"}")  // unknown
+}
+```
+
+A key gets its place the first time that you give it to `add`, and keeps it. **`link` gives no key a place,** so links can arrive in any order, even before their keys are added, without changing an original. Keys that were only linked come after all the others, and in a group that has no others, the lowest is the original.
 
 ## Data with strays
 Scattered keys swamp the count of groups, so these calls take a least size. At a level, a group is *large* if it has at least that many keys, and every other key is a *stray*. A least size below 1 acts as 1, so there are then no strays.
@@ -84,6 +105,8 @@ The groups are kept as a forest with one node for each key, in which a lower lin
 
 With a million keys, a link takes about 7 microseconds on average if they come in random order, and about 14 if each is lower than all before it. `meeting`, `group_size` and `cutoff` take up to about 2. One link may take much longer, if it moves a large group. A call that returns a list also takes time to fill and sort it. To measure these, build test/large.stet and run it with a number of keys.
 
+`original` takes about as long as `group`, so ask once for each group, and not for each of its keys. It needs one more number for each key, which only `add` writes.
+
 `large_from` costs about as much as `group_size`. The other calls about strays visit each key once, however many levels there are. `large_groups` and `strays` take about as long as `all_groups`, and `totals` takes much less. `profile` and `stretches` take up to about three times as long, which is about a second for a million keys. They keep nothing between calls, so they add no time or memory to linking.
 
 The forest stays shallow because its nodes are ranked at random. If your links come from someone who might want to slow you down, give `Groups.new` a secret seed. It changes no answer. Someone who knows the seed can make the time grow with the square of the number of keys, so that 30,000 links take 15 seconds.
@@ -101,19 +124,21 @@ These are proved for Text keys with Int, F64, Date or `(Int, F64)` levels, and f
 - A key that isn't a stray at one level isn't one at a higher level, and it's a stray exactly below the level that `large_from` gives.
 - `profile` has one step at each level where the totals change, with the totals there, and no other steps.
 - The `stretches` cover exactly the levels that have that many large groups. They're in order, none could be longer, and each one's `keys` is the most that large groups hold in it.
-- The same keys and links give equal answers to every question, whatever their order and the seed. Equal means `==`, so one answer may say 0.0 where the other says -0.0. What `link` itself returns does depend on the links before it.
+- `original` gives the key in the group that was first given to `add`, or the lowest if none was. Neither a link nor adding a key again changes any key's place.
+- A group's original is one of its keys, and every key in the group gets the same one. When groups merge at a higher level, the merged group's original is the original of one of them.
+- The same keys and links give equal answers to every question, whatever their order and the seed, except that `original` depends on which keys were given to `add`, and in what order. Equal means `==`, so one answer may say 0.0 where the other says -0.0. What `link` itself returns does depend on the links before it.
 - Every call ends, and none panics, unless it runs out of memory or stack. The only recursions go down balanced trees, which are never more than 113 levels high.
 
 ### In your program
-`stet add` reports 4 calls of `panic`, 35 unproved guards and 8 loops that may not terminate, because it counts them without the package's claims. For the types above, the claims rule out all but running out of stack. The guards stay in your build, so for other types, indexes and sums are checked at run time.
+`stet add` reports 4 calls of `panic`, 40 unproved guards and 8 loops that may not terminate, because it counts them without the package's claims. For the types above, the claims rule out all but running out of stack. The guards stay in your build, so for other types, indexes and sums are checked at run time.
 
 A program that says `must not panic` or `must terminate` can't be released with this package. `must only panic explicitly` works, and so does a `claim terminates` or `claim never panics except ["deep recursion"]` on your own function that calls it.
 
 A program with no claims about the package needs none of its proofs. If your claims rely on it, `stet prove` repeats the proofs for your types, which takes some tens of seconds. That has also passed for levels of `Duration`, `Moment`, `Decimal`, `u8`, `F32`, `Text` and `(F64, Int)`, for records as keys and levels, and for pairs and lists of bytes as keys. It fails for levels that are lists, so those are only tested.
 
 ## What's only tested
-- That the forest stays shallow, which rests on its random ranks and is what makes the calls fast. That includes links that your program draws from the same seed. Times are only measured, including those of the calls about strays.
-- That a program can add the package and release it with unusual types, or prove its own claims from the package's (test/importers.sh and test/importer_strays.sh).
+- That the forest stays shallow, which rests on its random ranks and is what makes the calls fast. That includes links that your program draws from the same seed. Times are only measured, including those of `original` and the calls about strays.
+- That a program can add the package and release it with unusual types, or prove its own claims from the package's (test/importers.sh, test/importer_strays.sh and test/importer_original.sh).
 - That this page's examples print what they say (test/readme.sh).
 
-Every call is also compared with a model that keeps all the links and starts over for each question, on generated links with ties, repeats and cycles. Those have Int and Text keys, and levels that are Ints, floats, pairs or lists, with both zeros, infinities and NaN. The calls about strays are compared at every least size and count. Inputs of 100,000 keys are compared with an ordinary union-find, and test/long_chain.stet asks about strays on 200,000 keys with nearly as many levels.
+Every call is also compared with a model that keeps all the links and starts over for each question, on generated links with ties, repeats and cycles. Those have Int and Text keys, and levels that are Ints, floats, pairs or lists, with both zeros, infinities and NaN. The calls about strays are compared at every least size and count. Inputs of 100,000 keys are compared with an ordinary union-find, and test/long_chain.stet asks about strays and originals on 200,000 keys with nearly as many levels.

@@ -9,7 +9,7 @@ stet new "$work/user" tool empty
 cd "$work/user"
 stet add "$package" local/thresholds
 
-for example in 1 2; do
+for example in 1 2 3; do
   awk -v wanted="$example" '/^```/ { is_inside = /stet/ && ++seen == wanted; next } is_inside' \
     "$package/README.md" > src/main.stet
   stet run src/main.stet > printed
