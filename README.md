@@ -20,7 +20,7 @@ fn main() {
 }
 ```
 
-Keys and levels can be of any types that have `<` and own their data, such as Text but not Str. A key can't be a float, or hold one. demo/main.stet is a longer example.
+Keys and levels can be of any types that have `<` and own their data, such as Text but not Str. A key can't be a float, or hold one, and [a few types](#in-your-program) can't be released in a program that has claims. demo/main.stet is a longer example.
 
 | Call | What it does |
 |-|-|
@@ -112,7 +112,7 @@ With a million keys, a link takes about 7 microseconds on average if they come i
 The forest stays shallow because its nodes are ranked at random. If your links come from someone who might want to slow you down, give `Groups.new` a secret seed. It changes no answer. Someone who knows the seed can make the time grow with the square of the number of keys, so that 30,000 links take 15 seconds.
 
 ## What's proved
-These are proved for Text keys with Int, F64, Date or `(Int, F64)` levels, and for Int keys with Int levels. For any links, in any order:
+These are proved for Text keys with Int, F64, Date or `(Int, F64)` levels, and for Int keys with Int levels. Other types run the same code, but aren't proved here. For any links, in any order:
 - Two keys are together at a level exactly when joining all the links at or below it puts them together. `meeting` gives the lowest such level.
 - `group` lists exactly those keys, once each and sorted. `group_size` is their number, and `growth` has every level at which that changes.
 - `all_groups` lists each such group once, in the order of their first keys. `group_count` is the number that it lists.
@@ -126,15 +126,19 @@ These are proved for Text keys with Int, F64, Date or `(Int, F64)` levels, and f
 - The `stretches` cover exactly the levels that have that many large groups. They're in order, none could be longer, and each one's `keys` is the most that large groups hold in it.
 - `original` gives the key in the group that was first given to `add`, or the lowest if none was. Neither a link nor adding a key again changes any key's place.
 - A group's original is one of its keys, and every key in the group gets the same one. When groups merge at a higher level, the merged group's original is the original of one of them.
-- The same keys and links give equal answers to every question, whatever their order and the seed, except that `original` depends on which keys were given to `add`, and in what order. Equal means `==`, so one answer may say 0.0 where the other says -0.0. What `link` itself returns does depend on the links before it.
-- Every call ends, and none panics, unless it runs out of memory or stack. The only recursions go down balanced trees, which are never more than 113 levels high.
+- Neither the order of the links nor the seed changes the answer to any question, though one answer may say 0.0 where the other says -0.0. The order in which you `add` keys matters only to `original`. What `link` itself returns does depend on the links before it.
+- Every call ends, and none panics, unless it runs out of memory or stack. The only recursions go down balanced trees, which are never more than 113 nodes deep.
+
+`:below_every_link` doesn't promise that such a level exists. If a link is at its type's lowest value, such as a `u8` distance of 0, `cutoff` and `stretches` still give that answer, though no level is below that link.
 
 ### In your program
 `stet add` reports 4 calls of `panic`, 40 unproved guards and 8 loops that may not terminate, because it counts them without the package's claims. For the types above, the claims rule out all but running out of stack. The guards stay in your build, so for other types, indexes and sums are checked at run time.
 
 A program that says `must not panic` or `must terminate` can't be released with this package. `must only panic explicitly` works, and so does a `claim terminates` or `claim never panics except ["deep recursion"]` on your own function that calls it.
 
-A program with no claims about the package needs none of its proofs. If your claims rely on it, `stet prove` repeats the proofs for your types, which takes some tens of seconds. That has also passed for levels of `Duration`, `Moment`, `Decimal`, `u8`, `F32`, `Text` and `(F64, Int)`, for records as keys and levels, and for pairs and lists of bytes as keys. It fails for levels that are lists, so those are only tested.
+A program with no claims needs none of the package's proofs. If yours has a claim, even one that has nothing to do with the package, `stet prove` and `stet release` repeat the proofs for your types, which takes some tens of seconds.
+- They have passed for the types above, for levels of `Duration`, `Moment`, `Decimal`, `u8`, `F32`, `Text` and `(F64, Int)`, for records as keys and levels, and for pairs and lists of bytes as keys.
+- **They fail, and your program can't be released,** for levels that are lists, `[Int; 3]` or `(F64, F64)`, and for `List<Text>` keys if you call `all_groups`. Other types may fail too, so try a release early.
 
 ## What's only tested
 - That the forest stays shallow, which rests on its random ranks and is what makes the calls fast. That includes links that your program draws from the same seed. Times are only measured, including those of `original` and the calls about strays.
