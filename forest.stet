@@ -14,7 +14,7 @@
 part proofs/forest, proofs/sizes, proofs/bounds, proofs/large
 
 import splitmix
-import ./tally { Tally, equal_keys }
+import ./tally { Tally, equal_keys, sum_bounds }
 
 // This arbitrary number keeps the ranks apart from what a program gets from SplitMix with the same
 // seed. Levels that rose with the ranks would make a path as long as its group is large.
@@ -339,6 +339,7 @@ fn Forest.demote(edit self, lower: Size, upper: Size, level: Level) -> Edge<Leve
   }
 
   spec before = self
+  proof @keeps_lower_children(lower, level)
   proof @finds_room(lower, upper, lower)
   displaced = @reattach(lower, upper, level)
   proof displace(old @nodes, before.nodes, @nodes, lower, upper, level)

@@ -75,6 +75,7 @@ pub fn Groups.strays(self, level: Level, least_size: Int) -> List<K> fails Unord
     if @forest.group_size(node, level) < least_size { strays.push(@keys.key_at(node)) }
   }
 
+  proof can_be_sorted(strays)
   strays.sort()
   strays
 }
@@ -135,6 +136,18 @@ pub fn Groups.profile(self, least_size: Int) -> List<ProfileStep<Level>> {
       == @totals_by(changes[..at + 1], least_size)
       == @totals_at(change.level, least_size)
     steps.push(ProfileStep { level: change.level, groups, keys })
+    prove every level: Level {
+      if level == level
+          and change.level <= level
+          and (changes.get(at + 1) is not some(next) or level < next.level) {
+        splits_at(changes, at + 1, level)
+      }
+    }
+
+    prove change.level == change.level
+      and (changes.get(at + 1) is not some(next)
+        or (next.level == next.level and change.level < next.level))
+    prove @holds_until(changes.get(at + 1)?.level, steps, least_size)
   }
 
   steps
@@ -229,6 +242,7 @@ fn Groups.changes(self, least_size: Int) -> List<Change<Level>> {
     proof @forest.no_group_is_empty(node)
     if least_size > 1 {
       level = @forest.level_with_more_than(node, least_size - 1) else continue
+      proof @forest.steps_down_once(node, level)
       if not @forest.is_leader(node, level) {
         changes.push(Change { level, effect: :enters_large })
         continue

@@ -36,6 +36,7 @@ internal fn Tally.total_up_to(self, limit: K) -> Size {
   claim result == @sum_up_to(limit)
 
   branch = @root else return 0
+  proof branch.splits_limits()
   if limit < branch.key { return branch.left.total_up_to(limit) }
   branch.left.total() + branch.weight + branch.right.total_up_to(limit)
 }
@@ -50,7 +51,7 @@ internal fn Tally.key_reaching(self, goal: Size) -> K? {
   }
 
   branch = try @root
-
+  proof if @is_valid() { branch.splits_limits() }
   if branch.left.root is not none and goal <= branch.left.total() {
     return branch.left.key_reaching(goal)
   }
@@ -70,6 +71,7 @@ internal fn Tally.list_up_to(self, limit: K, edit out: List<K>) {
   }
 
   branch = @root else return
+  proof if @is_valid() { @splits_keys() }
   branch.left.list_up_to(limit, edit out)
   if limit < branch.key { return }
   out.push(branch.key)
@@ -89,6 +91,7 @@ internal fn Tally.last_key(self) -> K? {
 // Sets a key's weight. A weight of 0 removes the key.
 internal fn Tally.put(edit self, key: K, weight: Size) {
   proved require @is_valid(), key == key, @total() + weight <= max_total
+  decreases @height()
   claim every other: K {
     @weight_of(other) == if other == key { weight } else { (old self).weight_of(other) }
   } by {
@@ -108,27 +111,35 @@ internal fn Tally.put(edit self, key: K, weight: Size) {
     return
   }
 
+  proof branch.places(key)
+  spec change = weight - (old self).weight_of(key)
   if key < branch.key {
     branch.left.put(key, weight)
+    prove branch.is_ordered()
   } else if branch.key < key {
     branch.right.put(key, weight)
+    prove branch.is_ordered()
   } else if weight > 0 {
     branch.weight = weight
   } else if branch.left.pop_last() is some((previous, previous_weight)) {
+    prove previous < branch.key
     (branch.key, branch.weight) = (previous, previous_weight)
+    prove branch.is_ordered()
   } else {
     self = replace(edit branch.right, Tally())
     return
   }
 
+  prove @has_sums_of(old self, key, change)
   @rebalance()
+  prove @has_sums_of(old self, key, change)
 }
 
 // Removes the highest key, and returns it with its weight.
 fn Tally.pop_last(edit self) -> (K, Size)? {
   proved require @is_valid()
   claim (result is none) == (old @root is none)
-  claim if result is none { @root is none }
+  claim if result is some((key, _)) { (old self).weight_of(key) > 0 } else { @root is none }
   claim -1 <= @height() - (old self).height() <= 0
   claim if result is some((key, weight)) {
     @is_valid() and weight > 0 and @is_changed(old self, key, -weight) and every other: K {
@@ -138,7 +149,10 @@ fn Tally.pop_last(edit self) -> (K, Size)? {
 
   edit branch = try @root
   if branch.right.pop_last() is some(last) {
+    proof branch.stays_below(last.0)
+    prove @has_sums_of(old self, last.0, -last.1)
     @rebalance()
+    prove @has_sums_of(old self, last.0, -last.1)
     return last
   }
 
@@ -177,7 +191,7 @@ fn Tally.rebalance(edit self) {
 
 fn Tally.rotate_left(edit self) {
   proved require @is_valid_below(), @root is some(branch) and branch.right.root is not none
-  claim @is_summed() and @is_same(old self)
+  claim @is_summed() and @is_same(old self) and are_rotations(old self, self)
 
   var top = @root.take() else panic("a tilted tree has a root")
   var risen = top.right.root.take() else panic("a tree's taller side has a root")
@@ -194,7 +208,7 @@ fn Tally.rotate_left(edit self) {
 
 fn Tally.rotate_right(edit self) {
   proved require @is_valid_below(), @root is some(branch) and branch.left.root is not none
-  claim @is_summed() and @is_same(old self)
+  claim @is_summed() and @is_same(old self) and are_rotations(self, old self)
 
   var top = @root.take() else panic("a tilted tree has a root")
   var risen = top.left.root.take() else panic("a tree's taller side has a root")

@@ -213,6 +213,7 @@ pub fn Groups.group(self, key: K, level: Level) -> List<K>? fails UnorderedLevel
     keys_of_nodes(@keys, members, keys, other)
   }
 
+  proof can_be_sorted(keys)
   keys.sort()
   proof @listed_keys_are_counted(keys, key, level)
   keys
@@ -254,6 +255,7 @@ pub fn Groups.all_groups(self, level: Level) -> List<List<K>> fails UnorderedLev
   }
 
   check_level(level)
+  proof can_be_sorted(@keys.keys())
   keys = @keys.keys().sorted()
   proof keys_once(@keys, keys)
   by_leader = group_in_order(keys, key => @leader(key, level))

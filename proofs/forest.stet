@@ -173,18 +173,22 @@ proof fn top_with_edge<Level: Ordered + Owned>(
   if nodes[x].edge is some(edge) { top_with_edge(bare, nodes, node, edge.parent, cut) }
 }
 
-// A group at one level is inside a group at any higher one.
+// A group at one level is inside a group at any higher one, or any that isn't NaN or below it.
 proof fn top_of_top<Level: Ordered + Owned>(
   nodes: [Node<Level>],
   node: Int,
   level: Level,
   cut: Level,
 ) {
-  require is_ranked(nodes), 0 <= node < nodes.size, level <= cut
+  require is_ranked(nodes), 0 <= node < nodes.size
+  require level <= cut or (cut == cut and not cut <= level)
   decreases headroom(nodes, node)
   claim top(nodes, top(nodes, node, level), cut) == top(nodes, node, cut)
 
-  if nodes[node].edge is some(edge) { top_of_top(nodes, edge.parent, level, cut) }
+  if nodes[node].edge is some(edge) and edge.level <= level {
+    prove edge.level <= cut
+    top_of_top(nodes, edge.parent, level, cut)
+  }
 }
 
 // Describes the leaders before and after a node is reattached, by those with its edge left out.
@@ -328,6 +332,8 @@ proof fn hand_over<Level: Ordered + Copy + Owned>(
       }
     }
   } by {
+    prove if level <= cut { pending <= cut }
+    prove before[child].edge is some(edge) and (edge.level <= cut) == (level <= cut)
     top_after_reattach(before, after, child, upper, level, x, cut)
     top_after_reattach(before, after, child, upper, level, y, cut)
     top_after_reattach(before, after, child, upper, level, lower, cut)
@@ -370,6 +376,7 @@ proof fn displace<Level: Ordered + Copy + Owned>(
       }
     }
   } by {
+    prove if level <= cut { pending <= cut }
     top_after_reattach(before, after, lower, upper, pending, x, cut)
     top_after_reattach(before, after, lower, upper, pending, y, cut)
     top_after_reattach(before, after, lower, upper, pending, upper, cut)
@@ -406,10 +413,8 @@ proof fn zip_starts<Level: Ordered + Owned>(nodes: [Node<Level>], a: Int, b: Int
   }
 
   prove every cut: Level { level <= cut or top(nodes, a, cut) != top(nodes, b, cut) } by {
-    if cut <= level {
-      top_of_top(nodes, a, cut, level)
-      top_of_top(nodes, b, cut, level)
-    }
+    top_of_top(nodes, a, cut, level)
+    top_of_top(nodes, b, cut, level)
   }
 }
 

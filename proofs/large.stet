@@ -38,6 +38,21 @@ internal proof fn Forest.leader_is_a_member(self, node: Int, level: Level) {
   top_of_top(@nodes, node, level, level)
 }
 
+// A node that leads at one level leads at all below it, and one that doesn't leads at none above.
+internal proof fn Forest.steps_down_once(self, node: Int, level: Level) {
+  require is_ranked(@nodes), 0 <= node < @size(), level == level
+
+  spec leads = @leader_of(node, level) == node
+  claim every cut: Level {
+    if cut == cut and (level <= cut) != leads { (@leader_of(node, cut) == node) == leads }
+  } by {
+    if @nodes[node].edge is some(edge) {
+      prove (edge.level <= level) != leads
+      prove (edge.level <= cut) != leads
+    }
+  }
+}
+
 internal proof fn Forest.one_more_leader(self, leader: Int, level: Level, least_size: Int) {
   require is_ranked(@nodes), 0 <= leader < @size(), level == level
 

@@ -68,6 +68,14 @@ proof fn Groups.sorted_changes_add_up(
       }
     }
   } by {
+    prove every i in 0..at { changes[i].level <= level } by {
+      prove changes[i].level == changes[i].level and changes[i].level <= changes[at - 1].level
+    }
+
+    prove every i in at..changes.size { level < changes[i].level } by {
+      prove changes[i].level == changes[i].level and changes[at].level <= changes[i].level
+    }
+
     only_those_below_count(changes, at, level)
   }
 }

@@ -15,6 +15,22 @@ spec fn Forest.has_children_below(self, node: Int, level: Level) -> Bool {
   }
 }
 
+// What holds of the levels in a node's list of children holds of their edges.
+proof fn Forest.keeps_lower_children(self, node: Int, level: Level) {
+  require @is_linked(), 0 <= node < @size(), level == level
+  require every key: (Level, Size) {
+    if @children[node].weight_of(key) > 0 { not level <= key.0 }
+  }
+
+  claim @has_children_below(node, level)
+
+  prove every child in 0..@size() {
+    if @nodes[child].edge is some(edge) and edge.parent == node {
+      @children[node].weight_of((edge.level, Size(child))) > 0
+    }
+  }
+}
+
 // The size that's recorded for a node is one more than those of its children.
 spec fn Forest.has_right_size(self, node: Int) -> Bool {
   if 0 <= node < @nodes.size <= @children.size <= 1 << 56
@@ -255,6 +271,15 @@ proof fn Forest.child_size(self, node: Int, key: (Level, Size), level: Level) {
   require @is_linked(), @is_sized(), has_edge(@nodes, key.1, node, key.0), key.0 <= level
   claim @children[node].weight_of(key) == 1 + @children[key.1].sum_up_to((level, @nodes.size))
 
+  spec limit: (Level, Size) = (level, @nodes.size)
+  prove every below: (Level, Size) {
+    if @children[key.1].weight_of(below) > 0 { below <= limit }
+  } by {
+    prove has_edge(@nodes, below.1, key.1, below.0) and below.0 < key.0
+    prove below.0 < level
+  }
+
+  sum_bounds(@children[key.1], limit)
   equal_keys(@children[node], key)
 }
 
@@ -310,9 +335,32 @@ proof fn Forest.outgrows(self, at: Int, size: Int, reached: (Level, Size)?) {
     if @nodes[at].edge is some(edge) and edge.level <= level {
       if reached is some(key) {
         prove has_edge(@nodes, key.1, at, key.0) and key.0 < edge.level
-        @size_is_recorded(at, key.0)
+        prove key.0 == key.0 and key.0 <= level
+        @outgrows_as_leader(at, size, reached, key.0)
         @groups_only_grow(at, at, key.0, level)
+      } else {
+        prove @member_count(at, level) == @member_count(edge.parent, level)
       }
+    } else {
+      @outgrows_as_leader(at, size, reached, level)
     }
   }
+}
+
+// At a level where the node leads, only its own children count.
+proof fn Forest.outgrows_as_leader(
+  self,
+  at: Int,
+  size: Int,
+  reached: (Level, Size)?,
+  level: Level,
+) {
+  require @is_linked(), @is_sized(), 0 <= at < @size(), size > 0, parent_at(@nodes, at, level) < 0
+  require if reached is some(key) { @children[at].weight_of(key) > 0 }
+  require (@children[at].sum_up_to((level, @nodes.size)) >= size)
+    == (reached is some(lowest) and lowest <= (level, @nodes.size))
+  claim (@member_count(at, level) > size) == (reached is some(key) and key.0 <= level)
+
+  @size_is_recorded(at, level)
+  if reached is some(key) { prove key.1 < @nodes.size }
 }

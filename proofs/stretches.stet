@@ -100,6 +100,14 @@ proof fn Groups.stretches_go_on(
 
   // The step's totals hold up to the next one, and it has at least as many keys as any before it.
   prove @holds_until(steps.get(at + 1)?.level, steps[..at + 1], least_size) and keys <= step.keys
+  prove step.level == step.level and (at == 0 or steps[at - 1].level < step.level)
+  prove @large_group_count(step.level, least_size) == step.groups
+  prove every stretch in now_ended { stretch.end is :at(end) and end <= step.level }
+  prove are_in_order(now_ended)
+  prove every level: Level {
+    if level == level and not level < step.level { step.level <= level }
+  }
+
   if now_open is some(start) {
     longer = cut_short(steps, at + 1, start, step.keys)
     prove longer.covers(step.level)

@@ -42,10 +42,25 @@ spec fn Tally.is_same(self, before: Tally<K>) -> Bool {
     and every limit: K { @sum_up_to(limit) == before.sum_up_to(limit) }
 }
 
-proof fn sum_bounds<K: Ordered + Copy + Owned>(tally: Tally<K>, limit: K) {
-  require tally.is_summed()
+// They have the same three subtrees, of which one tree pairs the last two and the other the first.
+spec fn are_rotations<K: Ordered + Copy + Owned>(one: Tally<K>, other: Tally<K>) -> Bool {
+  one.root is some(first)
+    and first.right.root is some(last_two)
+    and other.root is some(last)
+    and last.left.root is some(first_two)
+    and identical(first.left, first_two.left)
+    and identical(last_two.left, first_two.right)
+    and identical(last_two.right, last.right)
+}
 
-  about tally.sum_up_to(limit)
+spec fn Tally.has_sums_of(self, before: Tally<K>, key: K, change: Int) -> Bool {
+  every limit: K {
+    @sum_up_to(limit) == before.sum_up_to(limit) + if key <= limit { change } else { 0 }
+  }
+}
+
+internal proof fn sum_bounds<K: Ordered + Copy + Owned>(tally: Tally<K>, limit: K) {
+  require tally.is_summed()
   claim tally.sum_up_to(limit) <= tally.total()
   claim if every key: K {
     if tally.weight_of(key) > 0 { key <= limit }
@@ -65,6 +80,77 @@ proof fn sum_bounds<K: Ordered + Copy + Owned>(tally: Tally<K>, limit: K) {
     prove tally.weight_of(branch.key) > 0
     prove every key: K {
       tally.weight_of(key) >= branch.left.weight_of(key) + branch.right.weight_of(key)
+    }
+  }
+}
+
+// A limit that's on one side of a branch's key takes in all or none of the other side.
+proof fn Branch.splits_limits(self) {
+  require @is_ordered(), @left.is_summed(), @right.is_summed()
+  claim every limit: K {
+    if @key <= limit { @left.sum_up_to(limit) == @left.total() }
+  } by {
+    sum_bounds(@left, limit)
+  }
+
+  claim every limit: K {
+    if not @key <= limit { @right.sum_up_to(limit) == 0 }
+  } by {
+    sum_bounds(@right, limit)
+  }
+}
+
+// A key's weight is in just one of a branch's three parts.
+proof fn Tally.splits_keys(self) {
+  require @is_valid_below()
+  claim if @root is some(branch) {
+    every key: K {
+      @weight_of(key)
+        == if key == branch.key {
+          branch.weight
+        } else {
+          max(branch.left.weight_of(key), branch.right.weight_of(key))
+        }
+    }
+  }
+
+  claim if @root is some(branch) {
+    every key: K {
+      Int(branch.left.weight_of(key) > 0)
+          + Int(key == branch.key)
+          + Int(branch.right.weight_of(key) > 0)
+        == Int(@weight_of(key) > 0)
+    }
+  }
+}
+
+// What's above a branch's key is above its left side too.
+proof fn Branch.stays_below(self, limit: K) {
+  require @key < limit,
+    every key: K {
+      if @left.weight_of(key) > 0 { key < @key }
+    }
+
+  claim every key: K {
+    if @left.weight_of(key) > 0 or key == @key { key < limit }
+  }
+}
+
+// Where a key belongs in a branch, and so does any that's equal to it.
+proof fn Branch.places(self, key: K) {
+  require @is_ordered(), key == key
+  claim if not key < @key { @left.weight_of(key) == 0 }
+  claim if not @key < key { @right.weight_of(key) == 0 }
+  claim (@key == key) == not (key < @key or @key < key)
+  claim every other: K {
+    if other == key {
+      (other < @key) == (key < @key) and (@key < other) == (@key < key)
+    }
+  }
+
+  claim if @key == key {
+    every other: K {
+      (@key == other) == (other == key) and (@key <= other) == (key <= other)
     }
   }
 }
@@ -94,6 +180,7 @@ internal proof fn Tally.sum_is_count(self, limit: K, n: Int, key_of: fn(Int) -> 
     == range_list(0, n).count(i => key_of(i) is some(key) and key <= limit and @weight_of(key) > 0)
 
   if @root is some(branch) {
+    @splits_keys()
     branch.left.sum_is_count(limit, n, key_of)
     branch.right.sum_is_count(limit, n, key_of)
     count_in_three(
@@ -129,6 +216,7 @@ internal proof fn Tally.total_is_covered(
       + @weight_if_any(second)
 
   if @root is some(branch) {
+    @splits_keys()
     branch.left.total_is_covered(n, key_of, first, second)
     branch.right.total_is_covered(n, key_of, first, second)
     count_in_three(

@@ -11,6 +11,11 @@ proof fn keys_of_nodes<K: Key + Copy + Owned>(map: Map<K, ()>, nodes: [Size], ke
   }
 }
 
+// A sort only promises an order if `<` is one. For keys such as lists of text, that has to be said.
+proof fn can_be_sorted<K: Key + Ordered + Owned>(keys: [K]) {
+  claim is_strict_weak_order(keys, (a, b) => a < b)
+}
+
 proof fn keys_once<K: Key + Copy + Owned>(map: Map<K, ()>, keys: [K]) {
   require is_permutation(keys, map.keys())
   claim every key: K { keys.count_of(key) == Int(map.has(key)) } by {
@@ -65,6 +70,14 @@ spec fn is_grouped<K: Key + Ordered + Copy + Owned>(
     }
 }
 
+proof fn first_is_least<K: Key + Ordered + Owned>(keys: [K], at: Int) {
+  require 0 <= at < keys.size, every i in 1..keys.size { keys[i - 1] <= keys[i] }
+  decreases at
+  claim keys[0] <= keys[at]
+
+  if at > 0 { first_is_least(keys, at - 1) }
+}
+
 // A group begins with its lowest key.
 internal proof fn Groups.first_is_lowest(self, group: [K], key: K, level: Level) {
   require group.size > 0, @is_group_of(group, group[0], level), group.has(key)
@@ -73,6 +86,8 @@ internal proof fn Groups.first_is_lowest(self, group: [K], key: K, level: Level)
   lowest = lowest_joined(@links, group[0], level)
   joining.lowest_stands_for_its_group(@links, group[0], key, level)
   joining.lowest_stands_for_its_group(@links, group[0], lowest, level)
+  prove group.has(lowest)
+  prove every at in 0..group.size { group[0] <= group[at] } by { first_is_least(group, at) }
 }
 
 proof fn Groups.listed_groups_are_counted(self, groups: [List<K>], level: Level) {

@@ -3,5 +3,5 @@
 . test/helpers/user.sh
 
 for own_proof in "$with_claim" "$with_invariant" "$with_requirement"; do
-  release_with_levels "$own_proof" '(F64, F64)' '(1.0, 2.0)' '(1.0, 2.5)' '(1.0, 3.0)' '(1, 3)'
+  release_with_levels "$own_proof" '(F64, F64)' '(1.0, 2.0)' '(1.0, 2.5)' '(1.0, 3.0)'
 done

@@ -42,10 +42,9 @@ with_requirement='fn twice(x: Int) -> Int {
 
 pub fn double(x: u8) -> Int { twice(x) }'
 
-# The arguments are some declarations, a type of level, and three rising levels. The last has to
-# print as the sixth argument.
+# The arguments are some declarations, a type of level, and three rising levels.
 release_with_levels() {
-  release_prints "[[1, 2], [3]] at($6) 2" <<STET
+  release_prints "[[1, 2], [3]] true 2" <<STET
 import local/thresholds { Groups }
 
 $1
@@ -57,7 +56,7 @@ fn main() {
   var groups = Groups<Int, $2>.new()
   _ = groups.link(1, 2, low)
   _ = groups.link(2, 3, high)
-  Console.print("{groups.all_groups(middle)} {groups.meeting(1, 3)} {double(1)}")
+  Console.print("{groups.all_groups(middle)} {groups.meeting(1, 3) == :at(high)} {double(1)}")
 }
 STET
 }
