@@ -22,3 +22,40 @@ STET
 
 release_with_level F64 1.0
 release_with_level '(F64, F64)' '(1.0, 2.0)'
+
+# No group is empty, whichever call it comes from, however it's reached, and whatever its types are.
+release_with_types() {
+  release_prints "true" <<STET
+must only panic explicitly
+
+import local/thresholds { Groups }
+
+type K = $1
+type Level = $3
+
+fn ends(groups: Groups<K, Level>, key: K, level: Level, least_size: Int) -> List<K> {
+  all = groups.all_groups(level)
+  large = groups.large_groups(level, least_size)
+  var keys = List<K>()
+  for i in 0..all.size { keys.push(all[i][0]) }
+  for i in 0..large.size { keys.push(large[i][0]) }
+  if all.first() is some(group) { keys.push(group[0]) }
+  if large.last() is some(group) { keys.push(group[0]) }
+  for group in all { keys.push(group[group.size - 1]) }
+  for group in large { keys.push(group[group.size - 1]) }
+  keys += all.map(group => group[0]) + large.map(group => group[0])
+  own = groups.group(key, level) else return keys
+  keys + [own[0], own[own.size - 1]]
+}
+
+fn main() {
+  key: K = $2
+  var groups = Groups<K, Level>.new()
+  groups.add(key)
+  Console.print("{ends(groups, key, $4, 0) == List.filled(10, key)}")
+}
+STET
+}
+
+release_with_types Text '"a"' Int 1
+release_with_types 'List<Text>' '["a"]' 'List<F64>' '[1.0]'
