@@ -120,6 +120,7 @@ internal fn Forest.meeting_level(self, a: Size, b: Size) -> Level? {
 // Returns the members of a node's group, in no particular order.
 internal fn Forest.group(self, node: Size, level: Level) -> List<Size> {
   proved require @is_valid(), node < @size(), level == level
+  claim result.size > 0
   claim every member in result { member < @size() }
   claim every other: Size {
     result.count_of(other) == Int(other < @size() and @are_together(node, other, level))

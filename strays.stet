@@ -46,6 +46,7 @@ pub fn Groups.large_groups(self, level: Level, least_size: Int) -> List<List<K>>
   claim never panics
   claim terminates
   claim fails == (level != level)
+  claim if succeeds { result.all(group => group.size > 0) }
   claim if succeeds { @are_large_groups(result, level, least_size) }
 
   var groups = @all_groups(level)

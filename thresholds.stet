@@ -40,6 +40,10 @@ pub type Groups<K: Key + Ordered + Copy + Owned, Level: Ordered + Copy + Owned> 
     }
   }
 
+// A caller's guards only get to use a claim that's short and quick to prove, so it takes this type
+// to tell them that no listed group is empty.
+type Group<K: Owned> = List<K> where it.size > 0
+
 // What a link changed.
 pub type Outcome<Level: Owned> =
   | joined          // Its keys had been apart at every level.
@@ -200,6 +204,7 @@ pub fn Groups.group(self, key: K, level: Level) -> List<K>? fails UnorderedLevel
   claim terminates
   claim fails == (level != level)
   claim if succeeds { (result is not none) == @has(key) }
+  claim if succeeds and result is some(keys) { keys.size > 0 }
   claim if succeeds and result is some(keys) {
     @is_group_of(keys, key, level) and keys.size == @joined_count(key, level)
   }
@@ -250,6 +255,7 @@ pub fn Groups.all_groups(self, level: Level) -> List<List<K>> fails UnorderedLev
   claim never panics
   claim terminates
   claim fails == (level != level)
+  claim if succeeds { result.all(group => group.size > 0) }
   claim if succeeds {
     @are_all_groups(result, level) and result.size == @groups_left(level)
   }
@@ -265,11 +271,11 @@ pub fn Groups.all_groups(self, level: Level) -> List<List<K>> fails UnorderedLev
     @led_by(keys, leader, level, group)
   }
 
+  groups = by_leader.values()
   prove every key, _ in @keys {
-    by_leader.get(@leader(key, level)) is some(group) and group.has(key)
+    by_leader.position(@leader(key, level)) is some(at) and groups[at].has(key)
   }
 
-  groups = by_leader.values()
   proof @listed_groups_are_counted(groups, level)
   groups
 }
@@ -388,15 +394,16 @@ fn Groups.node_or_add(edit self, key: K) -> Size {
 fn group_in_order<K: Key + Ordered + Copy + Owned>(
   keys: [K],
   leader_of: pure fn(K) -> Size?,
-) -> Map<Size?, List<K>> {
+) -> Map<Size?, Group<K>> {
   proved require is_ascending(keys)
   claim is_grouped(result, keys, leader_of)
 
-  var groups = Map<Size?, List<K>>()
+  var groups = Map<Size?, Group<K>>()
   for at, key in keys {
     invariant is_grouped(groups, keys[..at], leader_of)
 
-    groups.get_or_insert(leader_of(key), []).push(key)
+    leader = leader_of(key)
+    if edit groups.get(leader) is some(group) { group.push(key) } else { groups[leader] = [key] }
   }
 
   groups

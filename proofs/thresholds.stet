@@ -57,7 +57,7 @@ spec fn is_ascending<K: Ordered + Owned>(keys: [K]) -> Bool {
 }
 
 spec fn is_grouped<K: Key + Ordered + Copy + Owned>(
-  groups: Map<Size?, List<K>>,
+  groups: Map<Size?, Group<K>>,
   keys: [K],
   leader_of: fn(K) -> Size?,
 ) -> Bool {
