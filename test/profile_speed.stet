@@ -1,0 +1,62 @@
+// The README promises that a profile takes at most about three times as long as listing all groups.
+// This takes a million keys to show, since the slow part of either is waiting for memory.
+import thresholds { Groups, ProfileStep, UnorderedLevel }
+
+const key_count = 1_000_000
+
+data WrongAnswer { least_size: Int }
+data TooSlow { least_size: Int, ms: Int, listing_ms: Int }
+
+fn draw(edit state: Int) -> Int {
+  state = state * 48_271 % 2_147_483_647
+  state
+}
+
+// Each key is linked to a random lower one, at a random level.
+fn random_tree() -> Groups<Int, Int> {
+  var groups = Groups<Int, Int>.new(), state = 12_345
+  for key in 1..key_count {
+    other = draw(edit state) % key
+    _ = groups.link(key, other, draw(edit state) % 1_000_000)
+  }
+
+  groups
+}
+
+fn check_steps(groups: Groups<Int, Int>, least_size: Int, count: Int, first: ProfileStep<Int>) {
+  steps = groups.profile(least_size)
+  last = ProfileStep { level: 999_998, groups: 1, keys: key_count }
+  if steps.size != count or steps.first() != first or steps.last() != last {
+    fail WrongAnswer { least_size }
+  }
+}
+
+fn time(call: fn() -> Int fails UnorderedLevel) -> Int {
+  start = Clock.monotonic()
+  if call() < 0 {
+    panic("the size is only there so that the call isn't optimized away")
+  }
+
+  (Clock.monotonic() - start).ms()
+}
+
+// Other scripts run beside this one, so the two calls take turns, and each one's best time counts.
+fn check_time(groups: Groups<Int, Int>, least_size: Int, call: fn() -> Int) {
+  var ms = Int.max_value(), listing_ms = Int.max_value()
+  for _ in 0..3 {
+    listing_ms = min(listing_ms, time(() => groups.all_groups(500_000).size))
+    ms = min(ms, time(() => call()))
+  }
+
+  if ms > 3 * listing_ms { fail TooSlow { least_size, ms, listing_ms } }
+}
+
+fn main() {
+  groups = random_tree()
+  if groups.all_groups(500_000).size != 500_055 { fail WrongAnswer { least_size: 1 } }
+  check_steps(groups, 333_333, 47_776, ProfileStep { level: 895_592, groups: 1, keys: 333_336 })
+  check_steps(groups, 900_000, 7_429, ProfileStep { level: 987_910, groups: 1, keys: 900_028 })
+  for least_size in [333_333, 900_000] {
+    check_time(groups, least_size, () => groups.profile(least_size).size)
+  }
+}
