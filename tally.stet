@@ -33,7 +33,7 @@ internal fn Tally.weight(self, key: K) -> Size {
 // Adds up the weights of the keys that are at or below a limit.
 internal fn Tally.total_up_to(self, limit: K) -> Size {
   proved require @is_valid(), limit == limit
-  claim result == @sum_up_to(limit)
+  claim result == @sum_up_to(limit) and result <= @total()
 
   branch = @root else return 0
   proof branch.splits_limits()

@@ -88,7 +88,8 @@ internal proof fn sum_bounds<K: Ordered + Copy + Owned>(tally: Tally<K>, limit: 
 proof fn Branch.splits_limits(self) {
   require @is_ordered(), @left.is_summed(), @right.is_summed()
   claim every limit: K {
-    if @key <= limit { @left.sum_up_to(limit) == @left.total() }
+    @left.sum_up_to(limit) <= @left.total()
+      and if @key <= limit { @left.sum_up_to(limit) == @left.total() }
   } by {
     sum_bounds(@left, limit)
   }
