@@ -1,5 +1,5 @@
-// The README promises that a profile takes at most about three times as long as listing all groups.
-// This takes a million keys to show, since the slow part of either is waiting for memory.
+// At any least size, the profile and the stretches take at most three times as long as listing all
+// groups. It takes a million keys to tell, since the slow part is waiting for memory.
 import thresholds { Groups, ProfileStep, UnorderedLevel }
 
 const key_count = 1_000_000
@@ -56,7 +56,8 @@ fn main() {
   if groups.all_groups(500_000).size != 500_055 { fail WrongAnswer { least_size: 1 } }
   check_steps(groups, 333_333, 47_776, ProfileStep { level: 895_592, groups: 1, keys: 333_336 })
   check_steps(groups, 900_000, 7_429, ProfileStep { level: 987_910, groups: 1, keys: 900_028 })
-  for least_size in [333_333, 900_000] {
+  for least_size in [1, 2, 5, 20, 100, 1000, 30_000, 333_333, 900_000, key_count] {
     check_time(groups, least_size, () => groups.profile(least_size).size)
+    check_time(groups, least_size, () => groups.stretches(1, least_size).size)
   }
 }
