@@ -206,6 +206,46 @@ internal fn Forest.level_with_more_than(self, node: Size, size: Size) -> Level? 
   }
 }
 
+// Returns `level_with_more_than` for every node. Each list of children is searched just once, and a
+// climb stops at the first node whose answer is known.
+internal fn Forest.levels_with_more_than(self, size: Size) -> List<Level?> {
+  proved require @is_valid(), size > 0
+  claim result.size == @size()
+  claim every node, found in result { @outgrows_at(node, size, found) }
+
+  var levels = List<Level?>()
+  for node, children in @children {
+    invariant levels.size == node
+      and every at, found in levels { @is_known_so_far(at, size, found) }
+
+    reached = children.key_reaching(size)
+    proof @outgrows(node, size, reached)
+    levels.push(reached?.0)
+  }
+
+  for node in 0..@nodes.size {
+    invariant levels.size == @size()
+      and every at, found in levels { @is_known_so_far(at, size, found) }
+    invariant every at in 0..node { @outgrows_at(at, size, levels[at]) }
+
+    var at = node, entered: Level? = none
+    while levels[at] is none and @nodes[at].edge is some(edge) {
+      invariant at < @size() and @has_climbed(node, at, entered, size)
+      decreases headroom(@nodes, at)
+
+      proof @climbs_on(node, at, entered, size)
+      (at, entered) = (edge.parent, edge.level)
+    }
+
+    proof @climb_ends(node, at, entered, size, levels[at])
+    if entered is some(later) and levels[at] is some(level) {
+      levels[node] = if level < later { later } else { level }
+    }
+  }
+
+  levels
+}
+
 internal fn Forest.group_count(self, level: Level) -> Size {
   proved require @is_valid(), level == level
   claim result == @size() - @merges_up_to(level)
@@ -420,4 +460,13 @@ internal spec fn Forest.member_count(self, node: Int, level: Level) -> Int {
   claim result <= @size()
 
   range_list(0, @size()).count(other => @are_together(node, other, level))
+}
+
+// The lowest level at which a node's group has more than `size` members, or none if it never has.
+internal spec fn Forest.outgrows_at(self, node: Int, size: Int, found: Level?) -> Bool {
+  opaque
+
+  (found is not some(lowest) or lowest == lowest) and every level: Level {
+    (@member_count(node, level) > size) == (found is some(lowest) and lowest <= level)
+  }
 }

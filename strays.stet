@@ -224,6 +224,12 @@ fn Groups.changes(self, least_size: Int) -> List<Change<Level>> {
   proof @totals_are_the_forests(least_size)
   var changes = List<Change<Level>>()
   if least_size > @keys.size { return changes }
+  large_from: List<Level?> = if least_size > 1 {
+    @forest.levels_with_more_than(least_size - 1)
+  } else {
+    []
+  }
+
   for node in 0..@keys.size {
     invariant every change in changes { change.level == change.level }
     invariant every level: Level {
@@ -242,7 +248,7 @@ fn Groups.changes(self, least_size: Int) -> List<Change<Level>> {
 
     proof @forest.no_group_is_empty(node)
     if least_size > 1 {
-      level = @forest.level_with_more_than(node, least_size - 1) else continue
+      level = large_from[node] else continue
       proof @forest.steps_down_once(node, level)
       if not @forest.is_leader(node, level) {
         changes.push(Change { level, effect: :enters_large })

@@ -364,3 +364,45 @@ proof fn Forest.outgrows_as_leader(
   @size_is_recorded(at, level)
   if reached is some(key) { prove key.1 < @nodes.size }
 }
+
+// Either this is the level at which a node's group outgrows a size, or its own children never take
+// it that far.
+spec fn Forest.is_known_so_far(self, node: Int, size: Int, found: Level?) -> Bool {
+  opaque
+
+  if found is not none { return @outgrows_at(node, size, found) }
+  every level: Level {
+    (@member_count(node, level) > size)
+      == (@nodes.get(node)?.edge is some(edge)
+        and edge.level <= level
+        and @member_count(edge.parent, level) > size)
+  }
+}
+
+// A node's group outgrows a size when that of `at` does, or else when it enters that group.
+spec fn Forest.has_climbed(self, node: Int, at: Int, entered: Level?, size: Int) -> Bool {
+  opaque
+
+  if entered is not some(later) { return at == node }
+  later == later
+    and (@nodes.get(at)?.edge is not some(edge) or later < edge.level)
+    and every level: Level {
+      (@member_count(node, level) > size) == (@member_count(at, level) > size and later <= level)
+    }
+}
+
+proof fn Forest.climbs_on(self, node: Int, at: Int, entered: Level?, size: Int) {
+  require @is_linked(), @is_sized(), 0 <= at < @size()
+  require @has_climbed(node, at, entered, size), @is_known_so_far(at, size, none)
+  claim if @nodes[at].edge is some(edge) { @has_climbed(node, edge.parent, edge.level, size) }
+}
+
+proof fn Forest.climb_ends(self, node: Int, at: Int, entered: Level?, size: Int, found: Level?) {
+  require 0 <= at < @size(), @has_climbed(node, at, entered, size)
+  require @is_known_so_far(at, size, found), found is not none or @nodes[at].edge is none
+  claim if entered is some(later) and found is some(level) {
+    @outgrows_at(node, size, if level < later { later } else { level })
+  } else {
+    @outgrows_at(node, size, found)
+  }
+}
