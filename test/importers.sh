@@ -10,9 +10,8 @@ stet new "$work/user" tool empty
 cd "$work/user"
 stet add "$package" local/thresholds
 
-# A program with no claims mustn't have to repeat the package's proofs, which don't go through for
-# lists of floats. A `must` line about panics would make it, as would a `proved require` on a `pub`
-# function.
+# A program with nothing of its own to prove mustn't have to repeat the package's proofs. A `must`
+# line about panics would make it, as would a `proved require` on a `pub` function.
 cat > src/main.stet <<'STET'
 import local/thresholds { Groups }
 
@@ -34,7 +33,8 @@ fn main() {
   Console.print("{groups.original(a, level) == b}")
 }
 STET
-stet release
+stet release > released
+if grep '^Proved.* claim' released; then exit 1; fi
 out/main > printed
 diff - printed <<'TEXT'
 true true
