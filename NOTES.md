@@ -1,7 +1,7 @@
 # Notes
 
 ## Open questions about the spec
-- Should a key that arrives in a link count as added then, when a group's original is picked? `link` adds its new keys, but if that gave them their places, the order of the links would change the original, against rule 3. So for now only `add` gives a key its place, even if a link brought the key in earlier. Keys that were only linked come after all the others, lowest first. Someone who adds each key before linking it sees no difference.
+None.
 
 ## Rules that must always hold
 1. The groups at a level are exactly those that I'd get by joining all my links at or below it.
@@ -15,6 +15,8 @@
 9. A key that isn't a stray at one level is never a stray at a higher one.
 10. A group's original is one of its keys, and every key in the group gets the same one.
 11. When groups merge at a higher level, the merged group's original is the original of one of them.
+12. No group is empty, and a program that only panics explicitly can index any group's first key.
+13. A proof of mine that doesn't rely on the package never stops my release, for the types that README.md lists.
 
 ## Other rules
 - A key counts at every level once it has been added, even below its lowest link, where it's a group of one.
@@ -25,6 +27,6 @@
 - The seed is optional, and README.md has to keep its warning that links built against a known seed are slow.
 - "Below every link" stands even when a link is at its type's lowest value, such as a `u8` distance of 0, though no level is then below it. That goes for cutoffs and stretches.
 - Tied links that make one large group as they merge two others leave the number as it was, so they don't end a stretch.
-- Asking when a key stops being a stray costs about as much as a group's size does. The other questions about strays cost about as much as listing all groups once, however many levels there are.
-- A group's original is the key in it that was given to `add` first, and giving a key to `add` again doesn't move it. So the order of those calls matters to originals, and to no other answer.
+- Asking when a key stops being a stray costs about as much as a group's size does. The other questions about strays cost about as much as listing all groups once, however many levels there are, and whatever the least size.
+- A group's original is the key in it that was given to `add` first, and giving a key to `add` again doesn't move it. Only `add` gives a key its place, and keys that were only linked come after the others, lowest first. So the order of those calls matters to originals, and to no other answer.
 - Asking for an original costs about as much as listing that key's group, and linking does no work for it.

@@ -75,3 +75,14 @@ test "only add gives a key its place, whether its link comes before or after" {
 
   expect groups.original(1, 5) == 2 and groups.original(1, 6) == 3
 }
+
+test "a key that's added late still comes before those that were only linked" {
+  var groups = Groups<Text, Int>.new(u64(each(0..4)))
+  _ = groups.link("m", "x", 1)
+  _ = groups.link("x", "a", 1)
+  expect groups.original("m", 1) == "a"
+
+  groups.add("z")
+  _ = groups.link("z", "m", 1)
+  expect groups.original("m", 1) == "z"
+}
