@@ -132,23 +132,16 @@ pub fn Groups.profile(self, least_size: Int) -> List<ProfileStep<Level>> {
     keys += change.effect.keys
 
     // Tied changes act together. They can't cancel out, since each adds a key or removes a group.
-    if changes.get(at + 1) is some(next) and next.level == change.level { continue }
+    if changes.get(at + 1) is some(next) and next.level == change.level {
+      proof @holds_to_equal_level(change.level, next.level, steps, least_size)
+      continue
+    }
+
     prove (groups, keys)
       == @totals_by(changes[..at + 1], least_size)
       == @totals_at(change.level, least_size)
     steps.push(ProfileStep { level: change.level, groups, keys })
-    prove every level: Level {
-      if level == level
-          and change.level <= level
-          and (changes.get(at + 1) is not some(next) or level < next.level) {
-        splits_at(changes, at + 1, level)
-      }
-    }
-
-    prove change.level == change.level
-      and (changes.get(at + 1) is not some(next)
-        or (next.level == next.level and change.level < next.level))
-    prove @holds_until(changes.get(at + 1)?.level, steps, least_size)
+    proof @holds_to_next_change(changes, at, steps, least_size)
   }
 
   steps

@@ -91,6 +91,40 @@ proof fn only_those_below_count<Level: Ordered + Owned>(
   claim keys_added(changes, level) == changes[..at].sum(change => change.effect.keys)
 }
 
+proof fn Groups.holds_to_equal_level(
+  self,
+  end: Level,
+  equal: Level,
+  steps: [ProfileStep<Level>],
+  least_size: Int,
+) {
+  require @holds_until(end, steps, least_size), equal == end
+  claim @holds_until(equal, steps, least_size)
+
+  prove every level: Level { (level < equal) == (level < end) }
+}
+
+// The step for the last of some tied changes has the totals of every level up to the next change.
+proof fn Groups.holds_to_next_change(
+  self,
+  changes: [Change<Level>],
+  at: Int,
+  steps: [ProfileStep<Level>],
+  least_size: Int,
+) {
+  require 0 <= at < changes.size, steps.size > 0, changes[at].level == changes[at].level
+  require identical(steps[steps.size - 1].level, changes[at].level)
+  require changes.get(at + 1) is not some(next)
+    or (next.level == next.level and changes[at].level < next.level)
+  require every level: Level {
+    if splits_at(changes, at + 1, level) {
+      @totals_at(level, least_size) == @totals_after(steps, least_size)
+    }
+  }
+
+  claim @holds_until(changes.get(at + 1)?.level, steps, least_size)
+}
+
 // A level that's at or above just the first so many steps has the totals of the last of them.
 internal proof fn Groups.step_holds(
   self,
