@@ -115,16 +115,16 @@ internal fn Tally.put(edit self, key: K, weight: Size) {
   spec change = weight - (old self).weight_of(key)
   if key < branch.key {
     branch.left.put(key, weight)
-    prove branch.is_ordered()
+    prove branch.is_ordered()  // The key is below the branch's.
   } else if branch.key < key {
     branch.right.put(key, weight)
-    prove branch.is_ordered()
+    prove branch.is_ordered()  // The key is above the branch's.
   } else if weight > 0 {
     branch.weight = weight
   } else if branch.left.pop_last() is some((previous, previous_weight)) {
     prove previous < branch.key
     (branch.key, branch.weight) = (previous, previous_weight)
-    prove branch.is_ordered()
+    prove branch.is_ordered()  // No key was between the two.
   } else {
     self = replace(edit branch.right, Tally())
     return
@@ -132,7 +132,7 @@ internal fn Tally.put(edit self, key: K, weight: Size) {
 
   prove @has_sums_of(old self, key, change)
   @rebalance()
-  prove @has_sums_of(old self, key, change)
+  prove @has_sums_of(old self, key, change)  // Rotations change no sum.
 }
 
 // Removes the highest key, and returns it with its weight.

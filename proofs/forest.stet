@@ -186,7 +186,6 @@ proof fn top_of_top<Level: Ordered + Owned>(
   claim top(nodes, top(nodes, node, level), cut) == top(nodes, node, cut)
 
   if nodes[node].edge is some(edge) and edge.level <= level {
-    prove edge.level <= cut
     top_of_top(nodes, edge.parent, level, cut)
   }
 }
@@ -376,6 +375,7 @@ proof fn displace<Level: Ordered + Copy + Owned>(
       }
     }
   } by {
+    // Wherever the old edge counted, the new and lower one does.
     prove if level <= cut { pending <= cut }
     top_after_reattach(before, after, lower, upper, pending, x, cut)
     top_after_reattach(before, after, lower, upper, pending, y, cut)

@@ -24,6 +24,8 @@ internal proof fn Forest.no_group_is_empty(self, node: Int) {
   claim every level: Level { @member_count(node, level) > 0 } by {
     // The node is in its own group. An importer's proof, which starts afresh, needs to be told.
     prove range_list(0, @size())[node] == node
+
+    // So it's counted.
     count_range(range_list(0, @size()), other => @are_together(node, other, level))
   }
 }
@@ -45,11 +47,6 @@ internal proof fn Forest.steps_down_once(self, node: Int, level: Level) {
   spec leads = @leader_of(node, level) == node
   claim every cut: Level {
     if cut == cut and (level <= cut) != leads { (@leader_of(node, cut) == node) == leads }
-  } by {
-    if @nodes[node].edge is some(edge) {
-      prove (edge.level <= level) != leads
-      prove (edge.level <= cut) != leads
-    }
   }
 }
 

@@ -100,8 +100,6 @@ proof fn Groups.holds_to_equal_level(
 ) {
   require @holds_until(end, steps, least_size), equal == end
   claim @holds_until(equal, steps, least_size)
-
-  prove every level: Level { (level < equal) == (level < end) }
 }
 
 // The step for the last of some tied changes has the totals of every level up to the next change.

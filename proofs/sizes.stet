@@ -272,6 +272,8 @@ proof fn Forest.child_size(self, node: Int, key: (Level, Size), level: Level) {
   claim @children[node].weight_of(key) == 1 + @children[key.1].sum_up_to((level, @nodes.size))
 
   spec limit: (Level, Size) = (level, @nodes.size)
+
+  // All of the child's own children are below the limit.
   prove every below: (Level, Size) {
     if @children[key.1].weight_of(below) > 0 { below <= limit }
   } by {
@@ -339,9 +341,11 @@ proof fn Forest.outgrows(self, at: Int, size: Int, reached: (Level, Size)?) {
         @outgrows_as_leader(at, size, reached, key.0)
         @groups_only_grow(at, at, key.0, level)
       } else {
+        // It's in its parent's group by now.
         prove @member_count(at, level) == @member_count(edge.parent, level)
       }
     } else {
+      // It still leads at this level.
       @outgrows_as_leader(at, size, reached, level)
     }
   }
@@ -362,7 +366,6 @@ proof fn Forest.outgrows_as_leader(
   claim (@member_count(at, level) > size) == (reached is some(key) and key.0 <= level)
 
   @size_is_recorded(at, level)
-  if reached is some(key) { prove key.1 < @nodes.size }
 }
 
 // Either this is the level at which a node's group outgrows a size, or its own children never take
