@@ -121,6 +121,25 @@ spec fn subtree_size<Level: Owned>(nodes: [Node<Level>], node: Int) -> Int {
   range_list(0, nodes.size).count(start => is_on_path(nodes, start, node))
 }
 
+proof fn subtree_enters_by_its_root<Level: Ordered + Copy + Owned>(
+  nodes: [Node<Level>],
+  node: Int,
+  key: (Level, Size),
+) {
+  require is_ranked(nodes), has_edge(nodes, key.1, node, key.0)
+
+  spec all = range_list(0, nodes.size)
+  claim all.count(i => entry(nodes, i, node) is some(its) and its == key)
+    == subtree_size(nodes, key.1)
+
+  // Each node in the subtree comes in by that child, and no other does.
+  prove every i in all {
+    (entry(nodes, i, node) is some(its) and its == key) == is_on_path(nodes, i, key.1)
+  } by {
+    enters_by_this_child(nodes, i, node, key)
+  }
+}
+
 // Partway through a splice, a node's children may add up to more than its subtree holds, but only
 // by the two on the paths whose sizes are stale.
 proof fn Forest.total_is_nearly_right(self, a: Int, b: Int, node: Int) {
@@ -146,6 +165,7 @@ proof fn Forest.total_is_nearly_right(self, a: Int, b: Int, node: Int) {
     enters_by_a_child(@nodes, a, key.1)
     enters_by_a_child(@nodes, b, key.1)
     @total_is_nearly_right(a, b, key.1)
+    subtree_enters_by_its_root(@nodes, node, key)
     equal_keys(children, key)
   }
 

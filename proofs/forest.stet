@@ -377,10 +377,14 @@ proof fn displace<Level: Ordered + Copy + Owned>(
   } by {
     // Wherever the old edge counted, the new and lower one does.
     prove if level <= cut { pending <= cut }
+    top_after_reattach(before, after, lower, upper, pending, lower, cut)
     top_after_reattach(before, after, lower, upper, pending, x, cut)
     top_after_reattach(before, after, lower, upper, pending, y, cut)
     top_after_reattach(before, after, lower, upper, pending, upper, cut)
     top_after_reattach(before, after, lower, upper, pending, next, cut)
+
+    // The cut is below both edges, between them, or above both.
+    cases pending <= cut, level <= cut, before[lower].edge is none
   }
 }
 
