@@ -20,7 +20,7 @@ fn main() {
 }
 ```
 
-Keys and levels can be of any types that have `<` and own their data, such as Text but not Str. A key can't be a float, or hold one, and [a few types](#in-your-program) can't be released in a program that has claims. demo/main.stet is a longer example.
+Keys and levels can be of any types that have `<` and own their data, such as Text but not Str. A key can't be a float, or hold one. demo/main.stet is a longer example.
 
 | Call | What it does |
 |-|-|
@@ -36,7 +36,7 @@ Keys and levels can be of any types that have `<` and own their data, such as Te
 | `group_count(level)` | How many there are, without listing them. |
 | `cutoff(count)` | The lowest level that has that many groups: `:at(level)`, or `:skipped(level, fewer)` if tied links jump past it. It's `:below_every_link` if the count is the number of keys, and `:out_of_reach` if it's more than that, or fewer than all the links leave. |
 
-A key that was never added or linked is in no group, so `group`, `group_size`, `growth` and `original` return none for it. A call that's given NaN as a level fails with `UnorderedLevel`, and changes nothing. Links can't be removed.
+A key that was never added or linked is in no group, so `group`, `group_size`, `growth` and `original` return none for it. A call that's given NaN as a level fails with `UnorderedLevel`, and changes nothing. No group is empty, so you can take `group[0]`. Links can't be removed.
 
 ## Keeping the original
 To merge duplicates, `add` your records oldest first. `original` then names the one to keep from each group, whatever their ids.
@@ -100,6 +100,13 @@ fn main() {
 
 Any level in a stretch gives that number of groups. Its start leaves the most strays, and higher levels take in the nearer ones, as level 11 takes in the farm at 18. `profile` shows where that happens.
 
+## After a restart
+Groups can't be saved, and they don't give back their links or the order of their keys. To get the same answers after a restart, keep these yourself, and give them to a new `Groups`:
+- Every link that `link` didn't call `:redundant`, with its level. They can go back in any order.
+- The keys that you gave to `add`, in the order that you first gave them. Give just those to `add` again, in that order, or the originals may change.
+
+You don't need to keep the seed.
+
 ## Speed
 The groups are kept as a forest with one node for each key, in which a lower link is spliced by zipping two paths together. Links aren't stored, so memory depends only on the number of keys.
 
@@ -107,15 +114,16 @@ With a million keys, a link takes about 7 microseconds on average if they come i
 
 `original` takes about as long as `group`, so ask once for each group, and not for each of its keys. It needs one more number for each key, which only `add` writes.
 
-`large_from` costs about as much as `group_size`. The other calls about strays visit each key once, however many levels there are. `large_groups` and `strays` take about as long as `all_groups`, and `totals` takes much less. `profile` and `stretches` take up to about three times as long, which is about a second for a million keys. They keep nothing between calls, so they add no time or memory to linking.
+`large_from` costs about as much as `group_size`. The other calls about strays visit each key once, however many levels there are. `large_groups` and `strays` take about as long as `all_groups`, and `totals` takes much less. `profile` and `stretches` take up to about three times as long, at every least size, and for a million keys with Int levels they usually take less than `all_groups` does. They keep nothing between calls, so they add no time or memory to linking.
 
 The forest stays shallow because its nodes are ranked at random. If your links come from someone who might want to slow you down, give `Groups.new` a secret seed. It changes no answer. Someone who knows the seed can make the time grow with the square of the number of keys, so that 30,000 links take 15 seconds.
 
 ## What's proved
-These are proved for Text keys with Int, F64, Date or `(Int, F64)` levels, and for Int keys with Int levels. Other types run the same code, but aren't proved here. For any links, in any order:
+These are proved for Text keys with Int, F64, Date or `(Int, F64)` levels, and for Int keys with Int levels. [More types](#in-your-program) have each call's own claims proved, though not the rules that compare calls. The rest run the same code, but aren't proved here. For any links, in any order:
 - Two keys are together at a level exactly when joining all the links at or below it puts them together. `meeting` gives the lowest such level.
 - `group` lists exactly those keys, once each and sorted. `group_size` is their number, and `growth` has every level at which that changes.
 - `all_groups` lists each such group once, in the order of their first keys. `group_count` is the number that it lists.
+- No group from `group`, `all_groups` or `large_groups` is empty.
 - For fewer groups than keys, `cutoff` gives the lowest level that has that many. It says that a count is skipped or out of reach only when it is.
 - A link that's called redundant changes nothing, and any other changes an answer. A link is refused only for NaN, and then changes nothing.
 - A link's keys are together from its level up, and keys are apart unless a chain of links at or below the level connects them.
@@ -132,17 +140,25 @@ These are proved for Text keys with Int, F64, Date or `(Int, F64)` levels, and f
 `:below_every_link` doesn't promise that such a level exists. If a link is at its type's lowest value, such as a `u8` distance of 0, `cutoff` and `stretches` still give that answer, though no level is below that link.
 
 ### In your program
-`stet add` reports 4 calls of `panic`, 40 unproved guards and 8 loops that may not terminate, because it counts them without the package's claims. For the types above, the claims rule out all but running out of stack. The guards stay in your build, so for other types, indexes and sums are checked at run time.
+`stet add` reports 4 calls of `panic`, 44 unproved guards and 9 loops that may not terminate, because it counts them without the package's claims. For the types above, the claims rule out all but running out of stack. The guards stay in your build, so for other types, indexes and sums are checked at run time.
 
-A program that says `must not panic` or `must terminate` can't be released with this package. `must only panic explicitly` works, and so does a `claim terminates` or `claim never panics except ["deep recursion"]` on your own function that calls it.
+A program that says `must not panic` or `must terminate` can't be released with this package. `must only panic explicitly` works, even if you index a group's first or last key. So does a `claim terminates` or `claim never panics except ["deep recursion"]` on your own function that calls it. That claim relies on more of the package's proofs, and with keys such as `List<Text>`, it isn't proved for a function that calls `all_groups`.
 
-A program with no claims needs none of the package's proofs. If yours has a claim, even one that has nothing to do with the package, `stet prove` and `stet release` repeat the proofs for your types, which takes some tens of seconds.
-- They have passed for the types above, for levels of `Duration`, `Moment`, `Decimal`, `u8`, `F32`, `Text` and `(F64, Int)`, for records as keys and levels, and for pairs and lists of bytes as keys.
-- **They fail, and your program can't be released,** for levels that are lists, `[Int; 3]` or `(F64, F64)`, and for `List<Text>` keys if you call `all_groups`. Other types may fail too, so try a release early.
+**A program that has anything of its own to prove repeats the package's proofs for its types,** even if that has nothing to do with the package. `stet prove` and `stet release` then take up to a minute or two the first time.
+- That's any program with a `claim`, an `invariant`, a `prove` step, a lemma or a `proved require`, which may be on a library function that it calls. Some starters come with one.
+- Under `must only panic explicitly`, it's also one with a guard that `stet check` leaves for `stet prove`. A group's first or last key isn't such a guard.
+- Other programs repeat none of them. A plain `require`, a `where` or a `tested claim` doesn't count.
+
+Each call's claims are proved here for these types too:
+- Int keys, with levels that are `(F64, F64)`, `[Int; 3]`, `List<Int>` or `List<F64>`.
+- `List<Text>` keys with Int levels.
+- Keys that are a record of a `List<Text>` and an Int, with levels that are a record of two floats.
+
+A program with a claim has also been released with levels of `Duration`, `Moment`, `Decimal`, `u8`, `F32`, `Text` and `(F64, Int)`, and with keys that are pairs, lists or arrays of bytes, `Char` or `Bool`. The prover searches afresh for each type, so with any other, try a release early.
 
 ## What's only tested
-- That the forest stays shallow, which rests on its random ranks and is what makes the calls fast. That includes links that your program draws from the same seed. Times are only measured, including those of `original` and the calls about strays.
-- That a program can add the package and release it with unusual types, or prove its own claims from the package's (test/importers.sh, test/importer_strays.sh and test/importer_original.sh).
+- That the forest stays shallow, which rests on its random ranks and is what makes the calls fast. That includes links that your program draws from the same seed. Times are only measured, including those of `original` and the calls about strays. test/profile_speed.stet holds `profile` and `stretches` to their limit on a million keys, at ten least sizes.
+- That a program can add the package and release it with unusual types, index a group, or prove its own claims from the package's (test/importer*.sh). The scripts in slow/ try the rest of the types above, and have to be run by hand.
 - That this page's examples print what they say (test/readme.sh).
 
 Every call is also compared with a model that keeps all the links and starts over for each question, on generated links with ties, repeats and cycles. Those have Int and Text keys, and levels that are Ints, floats, pairs or lists, with both zeros, infinities and NaN. The calls about strays are compared at every least size and count. Inputs of 100,000 keys are compared with an ordinary union-find, and test/long_chain.stet asks about strays and originals on 200,000 keys with nearly as many levels.
