@@ -87,6 +87,10 @@ test "NaN is refused, and adds no key" {
   expect groups.group_count(nan) fails UnorderedLevel {}
 }
 
+test "the failure for NaN says what's wrong" {
+  expect "{UnorderedLevel {}}" == "a level can't be NaN"
+}
+
 // Which key leads each of 64 pairs. It follows from the ranks, and no answer shows it.
 fn leaders_with(seed: u64) -> List<Size?> {
   var groups = Groups<Int, Int>.new(seed)
@@ -107,4 +111,62 @@ test "levels can be dates" {
   _ = accounts.link("a.lee", "al", date("2020-02-29"))
   expect accounts.link("al", "ann", date("2021-01-01")) == :lowered(date("9999-12-31"))
   expect accounts.meeting("ann", "a.lee") == :at(date("2021-01-01"))
+}
+
+test "levels can be bytes, from the lowest to the highest" {
+  var groups = Groups<Text, u8>.new()
+  _ = groups.link("a", "b", 0)
+  _ = groups.link("b", "c", 255)
+  expect groups.cutoff(3) == :below_every_link
+  expect groups.cutoff(2) == :at(0) and groups.cutoff(1) == :at(255)
+  expect groups.group_count(0) == 2 and groups.group_count(254) == 2
+}
+
+test "levels that are text are compared as text" {
+  var groups = Groups<Int, Text>.new()
+  _ = groups.link(1, 2, "9")
+  _ = groups.link(2, 3, "10")
+  expect groups.meeting(1, 3) == :at("9") and groups.all_groups("5") == [[1], [2, 3]]
+  expect groups.link(1, 3, "") == :lowered("9")
+  expect groups.meeting(1, 2) == :at("10")
+}
+
+test "editing a copy leaves the first as it was" {
+  var first = Groups<Text, Int>.new()
+  _ = first.link("a", "b", 4)
+  var second = copy first
+  expect second.link("a", "b", 1) == :lowered(4)
+  second.add("z")
+  second.add("b")
+  expect second.key_count() == 3 and second.meeting("a", "b") == :at(1)
+  expect second.original("a", 4) == "b"
+  expect first.key_count() == 2 and first.meeting("a", "b") == :at(4)
+  expect first.original("a", 4) == "a"
+}
+
+test "the added keys and the links that weren't redundant are enough for a restart" {
+  added: List<Text> = ["m", "c"]
+  links: List<Link<Text, Int>> = [
+    Link { a: "a", b: "c", level: 5 },
+    Link { a: "c", b: "m", level: 3 },
+    Link { a: "a", b: "m", level: 6 },
+    Link { a: "q", b: "q", level: 9 },
+    Link { a: "a", b: "m", level: 2 },
+  ]
+
+  var before = Groups<Text, Int>.new()
+  for key in added { before.add(key) }
+  outcomes = links.map(link => before.link(link.a, link.b, link.level))
+  expect outcomes == [:joined, :joined, :redundant, :added_key, :lowered(5)]
+
+  var after = Groups<Text, Int>.new(99)
+  for at, link in reverse links {
+    if outcomes[at] != :redundant { _ = after.link(link.a, link.b, link.level) }
+  }
+
+  for key in added { after.add(key) }
+  for groups in [before, after] {
+    expect groups.all_groups(2) == [["a", "m"], ["c"], ["q"]]
+    expect groups.meeting("a", "c") == :at(3) and groups.original("a", 3) == "m"
+  }
 }

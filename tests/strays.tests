@@ -129,3 +129,19 @@ test "a question about strays is refused at NaN, even if the least size settles 
   expect groups.strays(nan, least_size) fails UnorderedLevel {}
   expect groups.totals(nan, least_size) fails UnorderedLevel {}
 }
+
+test "the last stretch can come after real groups have merged and strays have clumped" {
+  houses = [0, 1, 2, 20, 21, 22, 50, 75, 100]
+  var road = Groups<Int, Int>.new(u64(each(0..4)))
+  for i in 1..houses.size {
+    _ = road.link(houses[i - 1], houses[i], houses[i] - houses[i - 1])
+  }
+
+  expect road.stretches(2, 3) == [
+    Stretch { start: :at(1), end: :at(18), keys: 6 },
+    Stretch { start: :at(25), end: :at(28), keys: 9 },
+  ]
+
+  expect road.large_groups(1, 3) == [[0, 1, 2], [20, 21, 22]] and road.strays(1, 3) == [50, 75, 100]
+  expect road.large_groups(25, 3) == [[0, 1, 2, 20, 21, 22], [50, 75, 100]]
+}
