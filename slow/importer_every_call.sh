@@ -1,7 +1,7 @@
 #!/bin/sh
 # A program that makes every call and has a claim of its own is released, for each type that the
 # README lists. This takes many minutes. Run it from the package's folder.
-. test/helpers/user.sh
+. test/helpers/unrelated_proofs.sh
 
 # The arguments are a type of key, a key, a type of level and a level.
 release_every_call() {

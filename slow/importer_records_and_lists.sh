@@ -1,7 +1,7 @@
 #!/bin/sh
 # A program's own claim doesn't stop its release, when it has records, lists or arrays. Each type
 # repeats the package's proofs, so this takes minutes. Run it from the package's folder.
-. test/helpers/user.sh
+. test/helpers/unrelated_proofs.sh
 
 score="data Score { km: F64, cost: F64 }
 

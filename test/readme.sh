@@ -1,18 +1,22 @@
 #!/bin/sh
 # Runs each example in the README as a user's program. It has to print what its comments say.
-set -eu
+. test/helpers/user.sh
 
-package=$PWD
-work=$(mktemp -d)
-trap 'rm -rf "$work"' EXIT
-stet new "$work/user" tool empty
-cd "$work/user"
-stet add "$package" local/thresholds
+readme=$package/README.md
+count=$(grep -c '^```stet' "$readme") || {
+  echo "The README has no examples." >&2
+  exit 1
+}
 
-for example in 1 2 3; do
-  awk -v wanted="$example" '/^```/ { is_inside = /stet/ && ++seen == wanted; next } is_inside' \
-    "$package/README.md" > src/main.stet
+for example in $(seq "$count"); do
+  echo "Example $example of $count"
+  awk -v wanted="$example" '/^```/ { is_inside = /^```stet/ && ++seen == wanted; next } is_inside' \
+    "$readme" > src/main.stet
   stet run src/main.stet > printed
-  test -s printed
+  if ! test -s printed; then
+    echo "The example printed nothing." >&2
+    exit 1
+  fi
+
   sed -n 's|.*Console.print(.*)  // ||p' src/main.stet | diff - printed
 done

@@ -1,8 +1,9 @@
 #!/bin/sh
-# A program that only panics explicitly can take any group's first key by its index.
+# A program that only panics explicitly can take any group's first or last key by its index.
 . test/helpers/user.sh
 
-release_with_level() {
+# The arguments are a type of level and a level.
+release_first_keys() {
   release_prints "[1, 3, 1, 1]" <<STET
 must only panic explicitly
 
@@ -20,11 +21,12 @@ fn main() {
 STET
 }
 
-release_with_level F64 1.0
-release_with_level '(F64, F64)' '(1.0, 2.0)'
+release_first_keys F64 1.0
+release_first_keys '(F64, F64)' '(1.0, 2.0)'
 
 # No group is empty, whichever call it comes from, however it's reached, and whatever its types are.
-release_with_types() {
+# The arguments are a type of key, a key, a type of level and a level.
+release_both_ends() {
   release_prints "true" <<STET
 must only panic explicitly
 
@@ -57,5 +59,5 @@ fn main() {
 STET
 }
 
-release_with_types Text '"a"' Int 1
-release_with_types 'List<Text>' '["a"]' 'List<F64>' '[1.0]'
+release_both_ends Text '"a"' Int 1
+release_both_ends 'List<Text>' '["a"]' 'List<F64>' '[1.0]'
