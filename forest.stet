@@ -176,51 +176,41 @@ internal fn Forest.group_size(self, node: Size, level: Level) -> Size {
 }
 
 // Returns the lowest level at which a node's group has more than `size` members, if there is one.
-internal fn Forest.level_with_more_than(self, node: Size, size: Size) -> Level? {
+// It climbs to the first node whose own children take it past that size.
+internal fn Forest.outgrowing_level(self, node: Size, size: Size) -> Level? {
   proved require @is_valid(), node < @size(), size > 0
-  claim if result is some(lowest) { lowest == lowest }
-  claim every level: Level {
-    (@member_count(node, level) > size) == (result is some(lowest) and lowest <= level)
-  }
+  claim @outgrows_at(node, size, result)
 
-  var at = node, entered: Level? = none
-  loop {
-    invariant at < @size() and (entered is not some(level) or level == level)
-    invariant if entered is some(level) and @nodes[at].edge is some(edge) { level < edge.level }
-    invariant every level: Level {
-      (@member_count(node, level) > size)
-        == (@member_count(at, level) > size and (entered is not some(later) or later <= level))
-    }
-
+  var at = node, entered: Level? = none, found = @level_from_children(node, size)
+  while found is none and @nodes[at].edge is some(edge) {
+    invariant at < @size() and @has_climbed(node, at, entered, size)
+    invariant @is_known_so_far(at, size, found)
     decreases headroom(@nodes, at)
 
-    reached = @children[at].key_reaching(size)
-    proof @outgrows(at, size, reached)
-    if reached is some((level, _)) {
-      // The node may have entered this group only after it reached that size.
-      return if entered is some(later) and level < later { later } else { level }
-    }
-
-    edge = try @nodes[at].edge
+    proof @climbs_on(node, at, entered, size)
     (at, entered) = (edge.parent, edge.level)
+    found = @level_from_children(at, size)
   }
+
+  proof @climb_ends(node, at, entered, size, found)
+
+  // The node may have entered this group only after it reached that size.
+  if entered is some(later) and found is some(level) and level < later { later } else { found }
 }
 
-// Returns `level_with_more_than` for every node. Each list of children is searched just once, and a
-// climb stops at the first node whose answer is known.
-internal fn Forest.levels_with_more_than(self, size: Size) -> List<Level?> {
+// Returns `outgrowing_level` for every node, by the same climb. To be quick, it searches each list
+// of children just once, and stops at the first node whose answer is known.
+internal fn Forest.all_outgrowing_levels(self, size: Size) -> List<Level?> {
   proved require @is_valid(), size > 0
   claim result.size == @size()
   claim every node, found in result { @outgrows_at(node, size, found) }
 
   var levels = List<Level?>()
-  for node, children in @children {
+  for node in 0..@nodes.size {
     invariant levels.size == node
       and every at, found in levels { @is_known_so_far(at, size, found) }
 
-    reached = children.key_reaching(size)
-    proof @outgrows(node, size, reached)
-    levels.push(reached?.0)
+    levels.push(@level_from_children(node, size))
   }
 
   for node in 0..@nodes.size {
@@ -244,6 +234,17 @@ internal fn Forest.levels_with_more_than(self, size: Size) -> List<Level?> {
   }
 
   levels
+}
+
+// Returns the level at which a node's own children give its group more than `size` members, if they
+// ever do.
+fn Forest.level_from_children(self, node: Size, size: Size) -> Level? {
+  proved require @is_valid(), node < @size(), size > 0
+  claim @is_known_so_far(node, size, result)
+
+  reached = @children[node].key_reaching(size)
+  proof @outgrows(node, size, reached)
+  reached?.0
 }
 
 internal fn Forest.group_count(self, level: Level) -> Size {

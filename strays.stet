@@ -197,11 +197,7 @@ pub fn Groups.large_from(self, key: K, least_size: Int) -> LargeFrom<Level> {
   proof @forest.no_group_is_empty(node)
   if least_size <= 1 { return :always }
   if least_size > @keys.size { return :never }
-  if @forest.level_with_more_than(node, least_size - 1) is some(level) {
-    :at(level)
-  } else {
-    :never
-  }
+  if @forest.outgrowing_level(node, least_size - 1) is some(level) { :at(level) } else { :never }
 }
 
 // The totals below every link.
@@ -218,7 +214,7 @@ fn Groups.changes(self, least_size: Int) -> List<Change<Level>> {
   var changes = List<Change<Level>>()
   if least_size > @keys.size { return changes }
   large_from: List<Level?> = if least_size > 1 {
-    @forest.levels_with_more_than(least_size - 1)
+    @forest.all_outgrowing_levels(least_size - 1)
   } else {
     []
   }

@@ -308,7 +308,7 @@ pub fn Groups.growth(self, key: K) -> List<Growth<Level>>? {
   node = try @keys.position(key)
   proof @counts_agree(key, node)
   var steps = List<Growth<Level>>(), size: Size = 1
-  while @forest.level_with_more_than(node, size) is some(level) {
+  while @forest.outgrowing_level(node, size) is some(level) {
     invariant @is_growth_so_far(key, steps) and size == size_after(steps) > 0
     decreases @keys.size - size
 
