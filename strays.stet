@@ -211,44 +211,52 @@ fn Groups.changes(self, least_size: Int) -> List<Change<Level>> {
   claim @are_changes(result, least_size)
 
   proof @totals_are_the_forests(least_size)
-  var changes = List<Change<Level>>()
-  if least_size > @keys.size { return changes }
-  large_from: List<Level?> = if least_size > 1 {
-    @forest.all_outgrowing_levels(least_size - 1)
+  if least_size > @keys.size { return [] }
+  if least_size <= 1 {
+    @changes_without_strays(least_size)
   } else {
-    []
+    @changes_with_strays(least_size)
   }
+}
 
+// Every key starts as the leader of a large group, so all that it can do is step down.
+fn Groups.changes_without_strays(self, least_size: Int) -> List<Change<Level>> {
+  proved require least_size <= 1
+  claim @are_changes_up_to(@keys.size, result, least_size)
+
+  var changes = List<Change<Level>>()
   for node in 0..@keys.size {
-    invariant every change in changes { change.level == change.level }
-    invariant every level: Level {
-      if level == level {
-        @forest.large_leaders(node, level, least_size)
-          == Int(least_size <= 1) * node + groups_added(changes, level)
-      }
-    }
-
-    invariant every level: Level {
-      if level == level {
-        @forest.large_members(node, level, least_size)
-          == Int(least_size <= 1) * node + keys_added(changes, level)
-      }
-    }
+    invariant @are_changes_up_to(node, changes, least_size)
 
     proof @forest.no_group_is_empty(node)
-    if least_size > 1 {
-      level = large_from[node] else continue
-      proof @forest.steps_down_once(node, level)
-      if not @forest.is_leader(node, level) {
-        changes.push(Change { level, effect: :enters_large })
-        continue
-      }
+    level = @forest.leads_until(node) else continue
+    changes.push(Change { level, effect: :steps_down })
+  }
 
-      changes.push(Change { level, effect: :leads_large })
+  changes
+}
+
+// Every key starts as a stray. If it's the leader when its group becomes large, it may step down
+// later.
+fn Groups.changes_with_strays(self, least_size: Int) -> List<Change<Level>> {
+  proved require 1 < least_size <= @keys.size
+  claim @are_changes_up_to(@keys.size, result, least_size)
+
+  outgrowing_levels = @forest.all_outgrowing_levels(least_size - 1)
+  var changes = List<Change<Level>>()
+  for node in 0..@keys.size {
+    invariant @are_changes_up_to(node, changes, least_size)
+
+    level = outgrowing_levels[node] else continue
+    proof @forest.steps_down_once(node, level)
+    if not @forest.is_leader(node, level) {
+      changes.push(Change { level, effect: :enters_large })
+      continue
     }
 
-    if @forest.leads_until(node) is some(level) {
-      changes.push(Change { level, effect: :steps_down })
+    changes.push(Change { level, effect: :leads_large })
+    if @forest.leads_until(node) is some(higher) {
+      changes.push(Change { level: higher, effect: :steps_down })
     }
   }
 

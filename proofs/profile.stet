@@ -19,6 +19,27 @@ spec fn Groups.are_changes(self, changes: [Change<Level>], least_size: Int) -> B
   }
 }
 
+// The same, for the part of the totals that comes from the first nodes.
+spec fn Groups.are_changes_up_to(
+  self,
+  end: Int,
+  changes: [Change<Level>],
+  least_size: Int,
+) -> Bool {
+  alone = if least_size <= 1 { end } else { 0 }
+  (every change in changes { change.level == change.level })
+    and (every level: Level {
+      if level == level {
+        @forest.large_leaders(end, level, least_size) == alone + groups_added(changes, level)
+      }
+    })
+    and every level: Level {
+      if level == level {
+        @forest.large_members(end, level, least_size) == alone + keys_added(changes, level)
+      }
+    }
+}
+
 proof fn Groups.totals_are_the_forests(self, least_size: Int) {
   claim every level: Level {
     if level == level {
