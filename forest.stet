@@ -14,7 +14,7 @@
 part proofs/forest, proofs/sizes, proofs/bounds, proofs/large
 
 import splitmix
-import ./tally { Tally, equal_keys, sum_bounds }
+import ./tally { Tally, equal_keys, max_size, sum_bounds }
 
 // This arbitrary number keeps the ranks apart from what a program gets from SplitMix with the same
 // seed. Levels that rose with the ranks would make a path as long as its group is large.
@@ -150,7 +150,7 @@ internal fn Forest.group(self, node: Size, level: Level) -> List<Size> {
 }
 
 fn Forest.children_up_to(self, parent: Size, level: Level) -> List<Size> {
-  proved require @is_linked(), parent < @size(), level == level
+  proved require @lists_its_edges(), parent < @size(), level == level
   claim every child: Size {
     result.count_of(child) == Int(parent_at(@nodes, child, level) == parent)
   }
@@ -274,7 +274,7 @@ internal fn Forest.join(edit self, a: Size, b: Size, level: Level) -> Level? {
   claim every x in 0..@size() {
     every y in 0..@size() {
       every cut: Level {
-        @are_together(x, y, cut) == linked(old @nodes, a, b, level, x, y, cut)
+        @are_together(x, y, cut) == together_with_link(old @nodes, a, b, level, x, y, cut)
       }
     }
   }
@@ -304,9 +304,9 @@ internal fn Forest.join(edit self, a: Size, b: Size, level: Level) -> Level? {
 // Only nodes on those paths change size. Each is reached after all that it outranks, so its size is
 // final by then.
 fn Forest.splice(edit self, a: Size, b: Size, level: Level) -> Level? {
-  proved require @is_linked(), @is_sized()
+  proved require @lists_its_edges(), @is_sized()
   proved require max(a, b) < @size(), level == level, not @are_together(a, b, level)
-  claim @is_linked() and @is_sized() and @size() == (old self).size()
+  claim @lists_its_edges() and @is_sized() and @size() == (old self).size()
   claim group_alike(old @nodes, a, b, level, @nodes, a, a, level)
   claim every cut: Level {
     (old self).are_together(a, b, cut) == (result is some(met) and met <= cut)
@@ -319,7 +319,7 @@ fn Forest.splice(edit self, a: Size, b: Size, level: Level) -> Level? {
   var lower = a, upper = b, pending = level
   while lower != upper {
     // The lists of children match the edges throughout, and only their sizes lag behind.
-    invariant @is_linked()
+    invariant @lists_its_edges()
       and max(lower, upper) < @size() == (old self).size()
       and pending == pending
     invariant is_zipping(old @nodes, a, b, level, @nodes, lower, upper, pending)
@@ -355,9 +355,9 @@ fn Forest.splice(edit self, a: Size, b: Size, level: Level) -> Level? {
 
 // Puts a leader's group under that of `upper` from some level up, and returns the edge that it had.
 fn Forest.demote(edit self, lower: Size, upper: Size, level: Level) -> Edge<Level>? {
-  proved require @is_linked(), is_above(@nodes, upper, lower), level == level
+  proved require @lists_its_edges(), is_above(@nodes, upper, lower), level == level
   proved require @leader_of(lower, level) == lower, @is_sized_off_paths(lower, upper)
-  claim @is_linked()
+  claim @lists_its_edges()
     and same_ranks(old @nodes, @nodes)
     and identical(result, old @nodes[lower].edge)
   claim is_displaced(old @nodes, @nodes, lower, upper, level)
@@ -367,7 +367,7 @@ fn Forest.demote(edit self, lower: Size, upper: Size, level: Level) -> Edge<Leve
   // It no longer leads at that level or above, so it hands over the children that it has there.
   while @children[lower].last_key() is some((child_level, child)) and level <= child_level {
     // Moving a child changes no grouping, given the link that's about to be made.
-    invariant @is_linked() and is_handed_over(old @nodes, @nodes, lower, upper, level)
+    invariant @lists_its_edges() and is_handed_over(old @nodes, @nodes, lower, upper, level)
     invariant @is_sized_off_paths(lower, upper)
     invariant every cut: Level { edge_count(@nodes, cut) == edge_count(old @nodes, cut) }
     decreases child_count(@nodes, lower)
@@ -391,9 +391,9 @@ fn Forest.demote(edit self, lower: Size, upper: Size, level: Level) -> Edge<Leve
 
 // Gives a node an edge to the leader of `target` at some level, and returns the edge that it had.
 fn Forest.reattach(edit self, node: Size, target: Size, level: Level) -> Edge<Level>? {
-  proved require @is_linked(), is_above(@nodes, target, node), level == level
+  proved require @lists_its_edges(), is_above(@nodes, target, node), level == level
   proved require @has_room_for(node)
-  claim @is_linked() and is_reattached(old @nodes, @nodes, node, target, level)
+  claim @lists_its_edges() and is_reattached(old @nodes, @nodes, node, target, level)
   claim identical(result, old @nodes[node].edge)
   claim @has_sized_since(old self, node)
   claim trades_edges(old @nodes, @nodes, level, result?.level)
@@ -409,7 +409,7 @@ fn Forest.reattach(edit self, node: Size, target: Size, level: Level) -> Edge<Le
 // Writes the size of a node's subtree in its parent's list of children.
 fn Forest.record_size(edit self, node: Size) {
   proved require is_ranked(@nodes), @lists_all_but(node), node < @size(), @has_room_for(node)
-  claim @is_linked() and @has_sized_since(old self, node)
+  claim @lists_its_edges() and @has_sized_since(old self, node)
 
   edge = @nodes[node].edge else return
   size = 1 + @children[node].total()
@@ -417,13 +417,13 @@ fn Forest.record_size(edit self, node: Size) {
 }
 
 fn Forest.record_sizes_from(edit self, node: Size) {
-  proved require @is_linked(), @is_sized_off_paths(node, node), node < @size()
-  claim @is_linked() and @is_sized()
+  proved require @lists_its_edges(), @is_sized_off_paths(node, node), node < @size()
+  claim @lists_its_edges() and @is_sized()
 
   var at = node
   while @nodes[at].edge?.parent is some(parent) {
     // Only the sizes on the rest of the path are still stale.
-    invariant @is_linked() and @is_sized_off_paths(at, at) and at < @size()
+    invariant @lists_its_edges() and @is_sized_off_paths(at, at) and at < @size()
     decreases headroom(@nodes, at)
 
     proof @finds_room(at, at, at)
@@ -444,7 +444,7 @@ fn Forest.outranks(self, a: Size, b: Size) -> Bool {
 internal spec fn Forest.size(self) -> Int { @nodes.size }
 
 internal spec fn Forest.is_valid(self) -> Bool {
-  @is_linked() and @is_sized() and @counts_its_edges()
+  @lists_its_edges() and @is_sized() and @counts_its_edges()
 }
 
 internal spec fn Forest.merges_up_to(self, level: Level) -> Int { @merges.sum_up_to(level) }

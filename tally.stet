@@ -3,7 +3,8 @@
 
 part proofs/tally
 
-const max_total = 1 << 56  // This is the largest Size.
+// The largest Size. No list in a running program is longer, but one in a spec function may be.
+internal const max_size = 1 << 56
 
 internal type Tally<K: Ordered + Copy + Owned> { root: Box<Branch<K>>? }
 
@@ -90,7 +91,7 @@ internal fn Tally.last_key(self) -> K? {
 
 // Sets a key's weight. A weight of 0 removes the key.
 internal fn Tally.put(edit self, key: K, weight: Size) {
-  proved require @is_valid(), key == key, @total() + weight <= max_total
+  proved require @is_valid(), key == key, @total() + weight <= max_size
   decreases @height()
   claim every other: K {
     @weight_of(other) == if other == key { weight } else { (old self).weight_of(other) }
@@ -225,7 +226,7 @@ fn Tally.rotate_right(edit self) {
 
 fn Branch.refresh(edit self) {
   proved require @left.is_summed(), @right.is_summed(), @weight > 0
-  proved require @left.total() + @weight + @right.total() <= max_total
+  proved require @left.total() + @weight + @right.total() <= max_size
 
   @total = @left.total() + @weight + @right.total()
   @height = 1 + max(@left.height(), @right.height())

@@ -79,7 +79,7 @@ spec fn entry<Level: Copy + Owned>(nodes: [Node<Level>], start: Int, node: Int) 
   decreases max(headroom(nodes, start), 0)
 
   edge = try nodes.get(start)?.edge
-  if not (nodes.size <= 1 << 56 and is_above(nodes, edge.parent, start)) { return none }
+  if not (nodes.size <= max_size and is_above(nodes, edge.parent, start)) { return none }
   if edge.parent == node { (edge.level, Size(start)) } else { entry(nodes, edge.parent, node) }
 }
 
@@ -143,9 +143,9 @@ proof fn subtree_enters_by_its_root<Level: Ordered + Copy + Owned>(
 // Partway through a splice, a node's children may add up to more than its subtree holds, but only
 // by the two on the paths whose sizes are stale.
 proof fn Forest.total_is_nearly_right(self, a: Int, b: Int, node: Int) {
-  require @is_linked(), @is_sized_off_paths(a, b)
+  require @lists_its_edges(), @is_sized_off_paths(a, b)
   require 0 <= a < @size(), 0 <= b < @size(), 0 <= node < @size()
-  decreases (1 << 130) - headroom(@nodes, node)
+  decreases room_below(@nodes, node)
 
   spec children = @children[node]
   spec first = entry(@nodes, a, node)
@@ -194,7 +194,7 @@ spec fn Forest.has_room_for(self, node: Int) -> Bool {
 }
 
 proof fn Forest.finds_room(self, a: Int, b: Int, node: Int) {
-  require @is_linked(), @is_sized_off_paths(a, b)
+  require @lists_its_edges(), @is_sized_off_paths(a, b)
   require 0 <= a < @size(), 0 <= b < @size(), 0 <= node < @size()
   require not is_above(@nodes, node, a), not is_above(@nodes, node, b)
   claim @has_room_for(node)

@@ -1,8 +1,15 @@
 part of forest
 
-// Falls as rank rises, so it shows that each climb ends.
+// Falls as rank rises, so it shows that each climb ends. A rank and a node's number each fit in 64
+// bits, so this orders nodes by rank and then by number, as `outranks` does.
 spec fn headroom<Level: Owned>(nodes: [Node<Level>], node: Int) -> Int {
   if 0 <= node < nodes.size { ((1 << 64) - nodes[node].rank) * (1 << 64) - node } else { 0 }
+}
+
+// Falls from a node to its children, so it shows that each descent ends. It's never negative, since
+// the most headroom that a node can have is 2^64 times 2^64.
+spec fn room_below<Level: Owned>(nodes: [Node<Level>], node: Int) -> Int {
+  (1 << 128) - headroom(nodes, node)
 }
 
 spec fn is_above<Level: Owned>(nodes: [Node<Level>], a: Int, b: Int) -> Bool {
@@ -10,7 +17,7 @@ spec fn is_above<Level: Owned>(nodes: [Node<Level>], a: Int, b: Int) -> Bool {
 }
 
 spec fn is_ranked<Level: Ordered + Owned>(nodes: [Node<Level>]) -> Bool {
-  nodes.size <= 1 << 56 and every node in 0..nodes.size {
+  nodes.size <= max_size and every node in 0..nodes.size {
     if nodes[node].edge is some(edge) {
       is_above(nodes, edge.parent, node) and edge.level == edge.level
     }
@@ -22,7 +29,7 @@ spec fn top<Level: Ordered + Owned>(nodes: [Node<Level>], node: Int, level: Leve
   decreases max(headroom(nodes, node), 0)
   claim result == node or is_above(nodes, result, node)
 
-  if nodes.size <= 1 << 56
+  if nodes.size <= max_size
       and nodes.get(node)?.edge is some(edge)
       and edge.level <= level
       and is_above(nodes, edge.parent, node) {
@@ -66,10 +73,11 @@ spec fn lists_children<Level: Ordered + Copy + Owned>(
   }
 }
 
-spec fn Forest.is_linked(self) -> Bool { is_ranked(@nodes) and @lists_all_but(-1) }
+// Each edge leads to a node that outranks its own, and is in that node's list of children.
+spec fn Forest.lists_its_edges(self) -> Bool { is_ranked(@nodes) and @lists_all_but(-1) }
 
 // Whether x and y would be together at `cut`, if there were also a link from a to b.
-internal spec fn linked<Level: Ordered + Owned>(
+internal spec fn together_with_link<Level: Ordered + Owned>(
   nodes: [Node<Level>],
   a: Int,
   b: Int,
@@ -101,7 +109,8 @@ spec fn group_alike<Level: Ordered + Owned>(
   every x in 0..start.size {
     every y in 0..start.size {
       every cut: Level {
-        linked(start, a, b, level, x, y, cut) == linked(nodes, lower, upper, pending, x, y, cut)
+        together_with_link(start, a, b, level, x, y, cut)
+          == together_with_link(nodes, lower, upper, pending, x, y, cut)
       }
     }
   }
@@ -326,8 +335,8 @@ proof fn hand_over<Level: Ordered + Copy + Owned>(
   prove every x in 0..before.size {
     every y in 0..before.size {
       every cut: Level {
-        linked(before, lower, upper, pending, x, y, cut)
-          == linked(after, lower, upper, pending, x, y, cut)
+        together_with_link(before, lower, upper, pending, x, y, cut)
+          == together_with_link(after, lower, upper, pending, x, y, cut)
       }
     }
   } by {
@@ -370,8 +379,8 @@ proof fn displace<Level: Ordered + Copy + Owned>(
   prove every x in 0..before.size {
     every y in 0..before.size {
       every cut: Level {
-        linked(before, lower, upper, pending, x, y, cut)
-          == linked(after, next, upper, level, x, y, cut)
+        together_with_link(before, lower, upper, pending, x, y, cut)
+          == together_with_link(after, next, upper, level, x, y, cut)
       }
     }
   } by {

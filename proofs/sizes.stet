@@ -17,7 +17,7 @@ spec fn Forest.has_children_below(self, node: Int, level: Level) -> Bool {
 
 // What holds of the levels in a node's list of children holds of their edges.
 proof fn Forest.keeps_lower_children(self, node: Int, level: Level) {
-  require @is_linked(), 0 <= node < @size(), level == level
+  require @lists_its_edges(), 0 <= node < @size(), level == level
   require every key: (Level, Size) {
     if @children[node].weight_of(key) > 0 { not level <= key.0 }
   }
@@ -33,7 +33,7 @@ proof fn Forest.keeps_lower_children(self, node: Int, level: Level) {
 
 // The size that's recorded for a node is one more than those of its children.
 spec fn Forest.has_right_size(self, node: Int) -> Bool {
-  if 0 <= node < @nodes.size <= @children.size <= 1 << 56
+  if 0 <= node < @nodes.size <= @children.size <= max_size
       and @nodes[node].edge is some(edge)
       and edge.parent < @nodes.size {
     @children[edge.parent].weight_of((edge.level, node)) == 1 + @children[node].total()
@@ -50,7 +50,7 @@ spec fn is_on_path<Level: Owned>(nodes: [Node<Level>], start: Int, node: Int) ->
   decreases max(headroom(nodes, start), 0)
 
   node == start
-    or (nodes.size <= 1 << 56
+    or (nodes.size <= max_size
       and nodes.get(start)?.edge is some(edge)
       and is_above(nodes, edge.parent, start)
       and is_on_path(nodes, edge.parent, node))
@@ -130,7 +130,7 @@ spec fn passes<Level: Ordered + Owned>(
 
   parent = parent_at(nodes, start, level)
   node == start
-    or (nodes.size <= 1 << 56
+    or (nodes.size <= max_size
       and is_above(nodes, parent, start)
       and passes(nodes, parent, node, level))
 }
@@ -145,7 +145,7 @@ spec fn way_in<Level: Ordered + Copy + Owned>(
   decreases max(headroom(nodes, start), 0)
 
   edge = try nodes.get(start)?.edge
-  if not (nodes.size <= 1 << 56 and edge.level <= level and is_above(nodes, edge.parent, start)) {
+  if not (nodes.size <= max_size and edge.level <= level and is_above(nodes, edge.parent, start)) {
     return none
   }
 
@@ -207,8 +207,8 @@ spec fn passing_count<Level: Ordered + Owned>(
 
 // Each child's recorded size counts the climbs that come in by it.
 proof fn Forest.children_count_climbs(self, node: Int, level: Level) {
-  require @is_linked(), @is_sized(), 0 <= node < @size()
-  decreases (1 << 130) - headroom(@nodes, node)
+  require @lists_its_edges(), @is_sized(), 0 <= node < @size()
+  decreases room_below(@nodes, node)
   claim 1 + @children[node].sum_up_to((level, @nodes.size)) == passing_count(@nodes, node, level)
 
   spec limit: (Level, Size) = (level, @nodes.size)
@@ -268,7 +268,7 @@ proof fn climbs_by_child<Level: Ordered + Copy + Owned>(
 
 // Since levels rise, a child's whole subtree is in the group by the time that the child is.
 proof fn Forest.child_size(self, node: Int, key: (Level, Size), level: Level) {
-  require @is_linked(), @is_sized(), has_edge(@nodes, key.1, node, key.0), key.0 <= level
+  require @lists_its_edges(), @is_sized(), has_edge(@nodes, key.1, node, key.0), key.0 <= level
   claim @children[node].weight_of(key) == 1 + @children[key.1].sum_up_to((level, @nodes.size))
 
   spec limit: (Level, Size) = (level, @nodes.size)
@@ -286,7 +286,7 @@ proof fn Forest.child_size(self, node: Int, key: (Level, Size), level: Level) {
 }
 
 proof fn Forest.size_is_recorded(self, node: Int, level: Level) {
-  require @is_linked(), @is_sized(), 0 <= node < @size()
+  require @lists_its_edges(), @is_sized(), 0 <= node < @size()
 
   spec leader = top(@nodes, node, level)
   claim @member_count(node, level) == 1 + @children[leader].sum_up_to((level, @nodes.size))
@@ -318,7 +318,7 @@ internal proof fn Forest.groups_only_grow(self, a: Int, b: Int, low: Level, high
 
 // A group outgrows a size either by its own leader's children, or once it has followed its edge.
 proof fn Forest.outgrows(self, at: Int, size: Int, reached: (Level, Size)?) {
-  require @is_linked(), @is_sized(), 0 <= at < @size(), size > 0
+  require @lists_its_edges(), @is_sized(), 0 <= at < @size(), size > 0
   require if reached is some(key) { @children[at].weight_of(key) > 0 }
   require every key: (Level, Size) {
     (@children[at].sum_up_to(key) >= size) == (reached is some(lowest) and lowest <= key)
@@ -359,7 +359,11 @@ proof fn Forest.outgrows_as_leader(
   reached: (Level, Size)?,
   level: Level,
 ) {
-  require @is_linked(), @is_sized(), 0 <= at < @size(), size > 0, parent_at(@nodes, at, level) < 0
+  require @lists_its_edges(),
+    @is_sized(),
+    0 <= at < @size(),
+    size > 0,
+    parent_at(@nodes, at, level) < 0
   require if reached is some(key) { @children[at].weight_of(key) > 0 }
   require (@children[at].sum_up_to((level, @nodes.size)) >= size)
     == (reached is some(lowest) and lowest <= (level, @nodes.size))
@@ -395,7 +399,7 @@ spec fn Forest.has_climbed(self, node: Int, at: Int, entered: Level?, size: Int)
 }
 
 proof fn Forest.climbs_on(self, node: Int, at: Int, entered: Level?, size: Int) {
-  require @is_linked(), @is_sized(), 0 <= at < @size()
+  require @lists_its_edges(), @is_sized(), 0 <= at < @size()
   require @has_climbed(node, at, entered, size), @is_known_so_far(at, size, none)
   claim if @nodes[at].edge is some(edge) { @has_climbed(node, edge.parent, edge.level, size) }
 }

@@ -17,7 +17,7 @@ spec fn Tally.is_valid_below(self) -> Bool {
   branch.left.is_summed()
     and branch.right.is_summed()
     and branch.is_ordered()
-    and branch.left.total() + branch.weight + branch.right.total() <= max_total
+    and branch.left.total() + branch.weight + branch.right.total() <= max_size
 }
 
 // Balanced, except that the root may tilt by two.
