@@ -11,7 +11,7 @@
 // The functions are `internal` because a `proved require` on a `pub` one would make each program
 // that uses the package repeat all of its proofs.
 
-part proofs/forest, proofs/sizes, proofs/bounds, proofs/large
+part proofs/forest, proofs/paths, proofs/sizes, proofs/bounds, proofs/large
 
 import splitmix
 import ./tally { Tally, equal_keys, max_size, sum_bounds }

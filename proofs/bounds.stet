@@ -74,72 +74,6 @@ proof fn Forest.few_merges(self) {
   @merges.total_is_covered(@size(), node => level_at(@nodes, node), none, none)
 }
 
-// The entry, among a node's children, by which the path from `start` comes to it.
-spec fn entry<Level: Copy + Owned>(nodes: [Node<Level>], start: Int, node: Int) -> (Level, Size)? {
-  decreases max(headroom(nodes, start), 0)
-
-  edge = try nodes.get(start)?.edge
-  if not (nodes.size <= max_size and is_above(nodes, edge.parent, start)) { return none }
-  if edge.parent == node { (edge.level, Size(start)) } else { entry(nodes, edge.parent, node) }
-}
-
-proof fn enters_by_a_child<Level: Ordered + Copy + Owned>(
-  nodes: [Node<Level>],
-  start: Int,
-  node: Int,
-) {
-  require is_ranked(nodes), 0 <= start < nodes.size
-  decreases headroom(nodes, start)
-  claim (entry(nodes, start, node) is not none)
-    == (start != node and is_on_path(nodes, start, node))
-  claim if entry(nodes, start, node) is not none { is_above(nodes, node, start) }
-
-  if nodes[start].edge is some(edge) { enters_by_a_child(nodes, edge.parent, node) }
-}
-
-proof fn enters_by_this_child<Level: Ordered + Copy + Owned>(
-  nodes: [Node<Level>],
-  start: Int,
-  node: Int,
-  key: (Level, Size),
-) {
-  require is_ranked(nodes), 0 <= start < nodes.size, has_edge(nodes, key.1, node, key.0)
-  decreases headroom(nodes, start)
-  claim (entry(nodes, start, node) is some(way) and way == key) == is_on_path(nodes, start, key.1)
-
-  if nodes[start].edge is some(edge) {
-    enters_by_this_child(nodes, edge.parent, node, key)
-    enters_by_a_child(nodes, edge.parent, key.1)
-  }
-}
-
-spec fn subtree_size<Level: Owned>(nodes: [Node<Level>], node: Int) -> Int {
-  opaque
-
-  claim 0 <= result <= nodes.size
-
-  range_list(0, nodes.size).count(start => is_on_path(nodes, start, node))
-}
-
-proof fn subtree_enters_by_its_root<Level: Ordered + Copy + Owned>(
-  nodes: [Node<Level>],
-  node: Int,
-  key: (Level, Size),
-) {
-  require is_ranked(nodes), has_edge(nodes, key.1, node, key.0)
-
-  spec all = range_list(0, nodes.size)
-  claim all.count(i => entry(nodes, i, node) is some(its) and its == key)
-    == subtree_size(nodes, key.1)
-
-  // Each node in the subtree comes in by that child, and no other does.
-  prove every i in all {
-    (entry(nodes, i, node) is some(its) and its == key) == is_on_path(nodes, i, key.1)
-  } by {
-    enters_by_this_child(nodes, i, node, key)
-  }
-}
-
 // Partway through a splice, a node's children may add up to more than its subtree holds, but only
 // by the two on the paths whose sizes are stale.
 proof fn Forest.total_is_nearly_right(self, a: Int, b: Int, node: Int) {
@@ -148,42 +82,45 @@ proof fn Forest.total_is_nearly_right(self, a: Int, b: Int, node: Int) {
   decreases room_below(@nodes, node)
 
   spec children = @children[node]
-  spec first = entry(@nodes, a, node)
-  spec second = entry(@nodes, b, node)
+  spec first = entry(@nodes, a, node, none)
+  spec second = entry(@nodes, b, node, none)
   claim 1 + children.total()
-    <= subtree_size(@nodes, node) + children.weight_if_any(first) + children.weight_if_any(second)
+    <= subtree_size(@nodes, node, none)
+      + children.weight_if_any(first)
+      + children.weight_if_any(second)
 
   spec all = range_list(0, @nodes.size)
   prove every key: (Level, Size) {
     if children.weight_of(key) > 0 and first != key and second != key {
-      children.weight_of(key) <= all.count(i => entry(@nodes, i, node) is some(its) and its == key)
+      children.weight_of(key)
+        <= all.count(i => entry(@nodes, i, node, none) is some(its) and its == key)
     }
   } by {
     // This child is on neither path, so its size is right.
-    enters_by_this_child(@nodes, a, node, key)
-    enters_by_this_child(@nodes, b, node, key)
-    enters_by_a_child(@nodes, a, key.1)
-    enters_by_a_child(@nodes, b, key.1)
+    enters_by_this_child(@nodes, a, node, key, none)
+    enters_by_this_child(@nodes, b, node, key, none)
+    enters_by_a_child(@nodes, a, key.1, none)
+    enters_by_a_child(@nodes, b, key.1, none)
     @total_is_nearly_right(a, b, key.1)
-    subtree_enters_by_its_root(@nodes, node, key)
+    subtree_enters_by_its_root(@nodes, node, key, none)
     equal_keys(children, key)
   }
 
-  children.total_is_covered(@nodes.size, i => entry(@nodes, i, node), first, second)
+  children.total_is_covered(@nodes.size, i => entry(@nodes, i, node, none), first, second)
   prove every i in all {
-    (entry(@nodes, i, node) is not none) == (i != node and is_on_path(@nodes, i, node))
+    (entry(@nodes, i, node, none) is not none) == (i != node and is_on_path(@nodes, i, node, none))
   } by {
-    enters_by_a_child(@nodes, i, node)
+    enters_by_a_child(@nodes, i, node, none)
   }
 
   count_differs_at(
     all,
     node,
-    i => is_on_path(@nodes, i, node),
-    i => entry(@nodes, i, node) is not none,
+    i => is_on_path(@nodes, i, node, none),
+    i => entry(@nodes, i, node, none) is not none,
   )
-  prove all.count(i => entry(@nodes, i, node) is some(key) and children.weight_of(key) > 0)
-    <= all.count(i => entry(@nodes, i, node) is not none)
+  prove all.count(i => entry(@nodes, i, node, none) is some(key) and children.weight_of(key) > 0)
+    <= all.count(i => entry(@nodes, i, node, none) is not none)
 }
 
 // A node's size is at most the forest's, and no list of children is anywhere near overflowing.
@@ -199,8 +136,8 @@ proof fn Forest.finds_room(self, a: Int, b: Int, node: Int) {
   require not is_above(@nodes, node, a), not is_above(@nodes, node, b)
   claim @has_room_for(node)
 
-  enters_by_a_child(@nodes, a, node)
-  enters_by_a_child(@nodes, b, node)
+  enters_by_a_child(@nodes, a, node, none)
+  enters_by_a_child(@nodes, b, node, none)
   @total_is_nearly_right(a, b, node)
   prove every other in 0..@size() { @children[other].total() <= 3 * @size() } by {
     @total_is_nearly_right(a, b, other)

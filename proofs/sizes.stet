@@ -46,20 +46,10 @@ spec fn Forest.is_sized(self) -> Bool {
   is_rising(@nodes) and every node in 0..@nodes.size { @has_right_size(node) }
 }
 
-spec fn is_on_path<Level: Owned>(nodes: [Node<Level>], start: Int, node: Int) -> Bool {
-  decreases max(headroom(nodes, start), 0)
-
-  node == start
-    or (nodes.size <= max_size
-      and nodes.get(start)?.edge is some(edge)
-      and is_above(nodes, edge.parent, start)
-      and is_on_path(nodes, edge.parent, node))
-}
-
 // Only the sizes on two paths may be stale.
 spec fn Forest.is_sized_off_paths(self, a: Int, b: Int) -> Bool {
   is_rising(@nodes) and every node in 0..@nodes.size {
-    @has_right_size(node) or is_on_path(@nodes, a, node) or is_on_path(@nodes, b, node)
+    @has_right_size(node) or is_on_path(@nodes, a, node, none) or is_on_path(@nodes, b, node, none)
   }
 }
 
@@ -76,7 +66,7 @@ spec fn Forest.has_sized_since(self, before: Forest<Level>, node: Int) -> Bool {
 proof fn top_is_on_path<Level: Ordered + Owned>(nodes: [Node<Level>], node: Int, level: Level) {
   require is_ranked(nodes), 0 <= node < nodes.size
   decreases headroom(nodes, node)
-  claim is_on_path(nodes, node, top(nodes, node, level))
+  claim is_on_path(nodes, node, top(nodes, node, level), none)
   claim if nodes[top(nodes, node, level)].edge is some(edge) { not edge.level <= level }
 
   if nodes[node].edge is some(edge) { top_is_on_path(nodes, edge.parent, level) }
@@ -91,7 +81,7 @@ proof fn higher_paths_stay<Level: Ordered + Owned>(
   require is_ranked(before), differ_only_at(before, after, moved), is_above(before, start, moved)
   decreases headroom(before, start)
   claim every node in 0..before.size {
-    is_on_path(after, start, node) == is_on_path(before, start, node)
+    is_on_path(after, start, node, none) == is_on_path(before, start, node, none)
   }
 
   if before[start].edge is some(edge) { higher_paths_stay(before, after, moved, edge.parent) }
@@ -118,152 +108,46 @@ proof fn stays_sized<Level: Ordered + Copy + Owned>(
   higher_paths_stay(before.nodes, after.nodes, node, target)
 }
 
-// Whether a climb at some level passes through a node.
-spec fn passes<Level: Ordered + Owned>(
-  nodes: [Node<Level>],
-  start: Int,
-  node: Int,
-  level: Level,
-) -> Bool {
-  decreases max(headroom(nodes, start), 0)
-  claim if result { node == start or is_above(nodes, node, start) }
-
-  parent = parent_at(nodes, start, level)
-  node == start
-    or (nodes.size <= max_size
-      and is_above(nodes, parent, start)
-      and passes(nodes, parent, node, level))
-}
-
-// The entry, among a node's children, by which a climb comes to it.
-spec fn way_in<Level: Ordered + Copy + Owned>(
-  nodes: [Node<Level>],
-  start: Int,
-  node: Int,
-  level: Level,
-) -> (Level, Size)? {
-  decreases max(headroom(nodes, start), 0)
-
-  edge = try nodes.get(start)?.edge
-  if not (nodes.size <= max_size and edge.level <= level and is_above(nodes, edge.parent, start)) {
-    return none
-  }
-
-  if edge.parent == node {
-    (edge.level, Size(start))
-  } else {
-    way_in(nodes, edge.parent, node, level)
-  }
-}
-
-proof fn comes_by_a_child<Level: Ordered + Copy + Owned>(
-  nodes: [Node<Level>],
-  start: Int,
-  node: Int,
-  level: Level,
-) {
-  require is_ranked(nodes), 0 <= start < nodes.size
-  decreases headroom(nodes, start)
-  claim (way_in(nodes, start, node, level) is not none)
-    == (start != node and passes(nodes, start, node, level))
-  claim if way_in(nodes, start, node, level) is some(key) {
-    has_edge(nodes, key.1, node, key.0) and key.0 <= level
-  }
-
-  claim if parent_at(nodes, node, level) < 0 {
-    passes(nodes, start, node, level) == (top(nodes, start, level) == node)
-  }
-
-  if nodes[start].edge is some(edge) { comes_by_a_child(nodes, edge.parent, node, level) }
-}
-
-proof fn comes_by_this_child<Level: Ordered + Copy + Owned>(
-  nodes: [Node<Level>],
-  start: Int,
-  node: Int,
-  level: Level,
-  key: (Level, Size),
-) {
-  require is_ranked(nodes),
-    0 <= start < nodes.size,
-    has_edge(nodes, key.1, node, key.0),
-    key.0 <= level
-  decreases headroom(nodes, start)
-  claim (way_in(nodes, start, node, level) is some(way) and way == key)
-    == passes(nodes, start, key.1, level)
-
-  if nodes[start].edge is some(edge) { comes_by_this_child(nodes, edge.parent, node, level, key) }
-}
-
-spec fn passing_count<Level: Ordered + Owned>(
-  nodes: [Node<Level>],
-  node: Int,
-  level: Level,
-) -> Int {
-  opaque
-
-  range_list(0, nodes.size).count(start => passes(nodes, start, node, level))
-}
-
 // Each child's recorded size counts the climbs that come in by it.
 proof fn Forest.children_count_climbs(self, node: Int, level: Level) {
   require @lists_its_edges(), @is_sized(), 0 <= node < @size()
   decreases room_below(@nodes, node)
-  claim 1 + @children[node].sum_up_to((level, @nodes.size)) == passing_count(@nodes, node, level)
+  claim 1 + @children[node].sum_up_to((level, @nodes.size)) == subtree_size(@nodes, node, level)
 
   spec limit: (Level, Size) = (level, @nodes.size)
   spec all = range_list(0, @nodes.size)
   spec children = @children[node]
   prove every key: (Level, Size) {
     if key <= limit and children.weight_of(key) > 0 {
-      all.count(i => way_in(@nodes, i, node, level) is some(its) and its == key)
+      all.count(i => entry(@nodes, i, node, level) is some(its) and its == key)
         == children.weight_of(key)
     }
   } by {
     @children_count_climbs(key.1, level)
     @child_size(node, key, level)
-    climbs_by_child(@nodes, node, level, key)
+    subtree_enters_by_its_root(@nodes, node, key, level)
   }
 
-  children.sum_is_count(limit, @nodes.size, i => way_in(@nodes, i, node, level))
+  children.sum_is_count(limit, @nodes.size, i => entry(@nodes, i, node, level))
   prove every i in all {
-    passes(@nodes, i, node, level)
+    is_on_path(@nodes, i, node, level)
       == (i == node
-        or (way_in(@nodes, i, node, level) is some(key)
+        or (entry(@nodes, i, node, level) is some(key)
           and key <= limit
           and children.weight_of(key) > 0))
   } by {
-    comes_by_a_child(@nodes, i, node, level)
+    enters_by_a_child(@nodes, i, node, level)
   }
 
-  comes_by_a_child(@nodes, node, node, level)
+  enters_by_a_child(@nodes, node, node, level)
   count_differs_at(
     all,
     node,
-    i => passes(@nodes, i, node, level),
-    i => way_in(@nodes, i, node, level) is some(key)
+    i => is_on_path(@nodes, i, node, level),
+    i => entry(@nodes, i, node, level) is some(key)
       and key <= limit
       and children.weight_of(key) > 0,
   )
-}
-
-proof fn climbs_by_child<Level: Ordered + Copy + Owned>(
-  nodes: [Node<Level>],
-  node: Int,
-  level: Level,
-  key: (Level, Size),
-) {
-  require is_ranked(nodes), has_edge(nodes, key.1, node, key.0), key.0 <= level
-
-  spec all = range_list(0, nodes.size)
-  claim all.count(i => way_in(nodes, i, node, level) is some(its) and its == key)
-    == passing_count(nodes, key.1, level)
-
-  prove every i in all {
-    (way_in(nodes, i, node, level) is some(its) and its == key) == passes(nodes, i, key.1, level)
-  } by {
-    comes_by_this_child(nodes, i, node, level, key)
-  }
 }
 
 // Since levels rise, a child's whole subtree is in the group by the time that the child is.
@@ -295,9 +179,9 @@ proof fn Forest.size_is_recorded(self, node: Int, level: Level) {
   top_is_on_path(@nodes, node, level)
   @children_count_climbs(leader, level)
   prove every i in all {
-    passes(@nodes, i, leader, level) == @are_together(node, i, level)
+    is_on_path(@nodes, i, leader, level) == @are_together(node, i, level)
   } by {
-    comes_by_a_child(@nodes, i, leader, level)
+    enters_by_a_child(@nodes, i, leader, level)
   }
 }
 
