@@ -1,6 +1,6 @@
 part of forest
 
-// Why no count or size overflows, or falls below zero.
+// Proves that no count or size overflows or falls below zero, even partway through a splice.
 
 spec fn level_at<Level: Copy + Owned>(nodes: [Node<Level>], node: Int) -> Level? {
   nodes.get(node)?.edge?.level

@@ -1,5 +1,8 @@
 part of forest
 
+// Proves that a splice joins just the groups that its link should, and that a walk down from a
+// leader lists each member of its group once.
+
 // Falls as rank rises, so it shows that each climb ends. A rank and a node's number each fit in 64
 // bits, so this orders nodes by rank and then by number, as `outranks` does.
 spec fn headroom<Level: Owned>(nodes: [Node<Level>], node: Int) -> Int {

@@ -1,6 +1,7 @@
 part of forest
 
-// The totals of the large groups, counted by their nodes.
+// Counts the large groups and their members by nodes, and proves how each node adds to those
+// counts.
 
 // How many of the first nodes are in large groups.
 internal spec fn Forest.large_members(self, end: Int, level: Level, least_size: Int) -> Int {

@@ -1,6 +1,7 @@
 part of proved
 
-// Each call's claims leave room for just one answer, and depend only on which keys are joined.
+// Proves that the order of the links changes no group, size, count or growth. Each call's claims
+// leave room for just one answer, and depend only on which keys are joined.
 
 spec fn join_alike<K: Key + Ordered + Copy + Owned, Level: Ordered + Copy + Owned>(
   one: Groups<K, Level>,

@@ -1,7 +1,7 @@
 part of forest
 
-// A node's subtree is the node itself and the subtrees of its children, since each path from below
-// comes in by just one child.
+// Proves that a node's subtree is the node itself and the subtrees of its children, since each path
+// from below comes in by just one child.
 //
 // Given a limit, a path stops at the first edge above that level, which is how sizes.stet counts a
 // group. With none, it follows every edge, which is how bounds.stet counts a whole subtree.

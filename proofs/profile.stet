@@ -1,5 +1,8 @@
 part of thresholds
 
+// Proves that the sorted changes add up to the totals at every level, so that each step of a
+// profile holds until the next.
+
 spec fn groups_added<Level: Ordered + Owned>(changes: [Change<Level>], level: Level) -> Int {
   changes.sum(change => if change.level <= level { change.effect.groups } else { 0 })
 }

@@ -1,5 +1,8 @@
 part of forest
 
+// Proves that a splice leaves the recorded sizes right, that they add up to each group's size, and
+// that a climb finds the level at which a group outgrows a size.
+
 // Levels rise strictly along each path.
 spec fn is_rising<Level: Ordered + Owned>(nodes: [Node<Level>]) -> Bool {
   every node in 0..nodes.size {

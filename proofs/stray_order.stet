@@ -1,6 +1,6 @@
 part of proved
 
-// The claims about strays also leave room for just one answer.
+// Proves that the order of the links changes no answer about strays, in the same way as order.stet.
 
 proof fn same_strays<K: Key + Ordered + Copy + Owned, Level: Ordered + Copy + Owned>(
   one: Groups<K, Level>,

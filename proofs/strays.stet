@@ -1,5 +1,8 @@
 part of thresholds
 
+// Proves that each key is a stray or in one large group, and that counting the forest's leaders
+// gives the totals of the large groups that are listed.
+
 // Every member of a listed group is a key, and is joined to as many keys as the list has.
 proof fn Groups.member_has_its_size(self, group: [K], key: K, level: Level) {
   require group.size > 0, @has(group[0]), @is_group_of(group, group[0], level), group.has(key)

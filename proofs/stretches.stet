@@ -1,5 +1,7 @@
 part of thresholds
 
+// Proves that one pass over a profile finds every stretch, in order and as long as it can be.
+
 // The stretch that's open, as it would be if it ended at the next step.
 spec fn cut_short<Level: Copy + Owned>(
   steps: [ProfileStep<Level>],

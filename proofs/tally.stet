@@ -1,5 +1,8 @@
 part of tally
 
+// Proves that a Tally's keys stay in order and its tree stays shallow, and relates its totals to
+// counts of keys.
+
 spec fn Branch.is_ordered(self) -> Bool {
   @weight > 0
     and @key == @key

@@ -1,5 +1,8 @@
 part of thresholds
 
+// Proves that the forest's groups of nodes, once they're turned into sorted keys, are the groups
+// that the links join, with the same sizes and count.
+
 proof fn keys_of_nodes<K: Key + Copy + Owned>(map: Map<K, ()>, nodes: [Size], keys: [K], key: K) {
   require keys.size == nodes.size,
     every i, node in nodes { node < map.size and keys[i] == map.key_at(node) }
