@@ -2,6 +2,7 @@
 // ordinary union-find that's given the links in sorted order. The argument is the number of keys.
 import random
 import thresholds { Groups, Totals, UnorderedLevel }
+import ./helpers/stopwatch { time }
 
 type Shape = random | ties | falling | rising_chain | falling_chain | star | two_stars
 data Link { a: Int, b: Int, level: Int }
@@ -144,15 +145,22 @@ fn has_same_strays(
 
 // Returns the average time for one of `count` calls.
 fn time_each(count: Size, call: fn(Int) -> Int fails UnorderedLevel) -> Text {
-  start = Clock.monotonic()
-  var total = 0
-  for i in 0..count { total += call(i) }
-  elapsed = (Clock.monotonic() - start).float_seconds()
-  if total < 0 {
-    panic("the total is only there so that the calls aren't optimized away")
-  }
+  elapsed = time(() => {
+    var total = 0
+    for i in 0..count { total += call(i) }
+    total
+  })
 
-  "{(elapsed * 1e6 / F64(count)).to_fixed(2)} us"
+  share_of(elapsed, count)
+}
+
+// Returns each key's share of the time for one call.
+fn time_per_key(keys: Size, call: fn() -> Int fails UnorderedLevel) -> Text {
+  share_of(time(call), keys)
+}
+
+fn share_of(elapsed: Duration, count: Size) -> Text {
+  "{(F64(elapsed.micros()) / F64(count)).to_fixed(2)} us"
 }
 
 // The times are for each key, so that the questions can be compared with listing all groups.
@@ -175,10 +183,6 @@ fn time_original(groups: Groups<Int, Int>) -> Text {
   group = time_per_key(keys, () => groups.group(0, Int.max_value())?.size else 0)
   original = time_per_key(keys, () => groups.original(0, Int.max_value()) else 0)
   "group {group}, original {original}"
-}
-
-fn time_per_key(keys: Size, call: fn() -> Int fails UnorderedLevel) -> Text {
-  time_each(keys, i => if i == 0 { call() } else { 0 })
 }
 
 fn main() {

@@ -1,6 +1,7 @@
 // At any least size, the profile and the stretches take at most three times as long as listing all
 // groups. It takes a million keys to tell, since the slow part is waiting for memory.
-import thresholds { Groups, ProfileStep, UnorderedLevel }
+import thresholds { Groups, ProfileStep }
+import ./helpers/stopwatch { time }
 
 const key_count = 1_000_000
 
@@ -31,21 +32,12 @@ fn check_steps(groups: Groups<Int, Int>, least_size: Int, count: Int, first: Pro
   }
 }
 
-fn time(call: fn() -> Int fails UnorderedLevel) -> Int {
-  start = Clock.monotonic()
-  if call() < 0 {
-    panic("the size is only there so that the call isn't optimized away")
-  }
-
-  (Clock.monotonic() - start).ms()
-}
-
 // Other scripts run beside this one, so the two calls take turns, and each one's best time counts.
 fn check_time(groups: Groups<Int, Int>, least_size: Int, call: fn() -> Int) {
   var ms = Int.max_value(), listing_ms = Int.max_value()
   for _ in 0..3 {
-    listing_ms = min(listing_ms, time(() => groups.all_groups(500_000).size))
-    ms = min(ms, time(() => call()))
+    listing_ms = min(listing_ms, time(() => groups.all_groups(500_000).size).ms())
+    ms = min(ms, time(call).ms())
   }
 
   if ms > 3 * listing_ms { fail TooSlow { least_size, ms, listing_ms } }
