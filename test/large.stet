@@ -2,6 +2,7 @@
 // ordinary union-find that's given the links in sorted order. The argument is the number of keys.
 import random
 import thresholds { Groups, Totals, UnorderedLevel }
+import ./helpers/answers { Case }
 import ./helpers/stopwatch { time }
 
 type Shape = random | ties | falling | rising_chain | falling_chain | star | two_stars
@@ -43,6 +44,8 @@ fn UnionFind.root(self, key: Int) -> Int {
   at
 }
 
+fn UnionFind.size_of(self, key: Int) -> Int { @sizes[@root(key)] }
+
 fn UnionFind.join(edit self, a: Int, b: Int) {
   var small = @root(a), large = @root(b)
   if small == large { return }
@@ -51,8 +54,6 @@ fn UnionFind.join(edit self, a: Int, b: Int) {
   @sizes[large] += @sizes[small]
   @count -= 1
 }
-
-data WrongAnswer { shape: Shape, level: Int }
 
 // Compares the answers at ten levels, from the lowest link's to the highest's.
 fn check(shape: Shape, groups: Groups<Int, Int>, links: [Link]) {
@@ -75,72 +76,83 @@ fn check(shape: Shape, groups: Groups<Int, Int>, links: [Link]) {
       done += 1
     }
 
-    is_right = groups.group_count(level) == plain.count
-      and groups.cutoff(plain.count) == :at(last_merge)
-      and groups.group(0, level)
-        == List.filled_by(keys, key => key).filter(key => plain.root(key) == plain.root(0))
-    if not is_right { fail WrongAnswer { shape, level } }
-    for key in 0..keys by 7 {
-      root = plain.root(key)
-      other = (key + 1) % keys
-      is_together = plain.root(other) == root
-      if groups.group_size(key, level) != plain.sizes[root]
-          or not groups.are_together(key, root, level)
-          or groups.are_together(key, other, level) != is_together
-          or (groups.meeting(key, other) is :at(met) and met <= level) != is_together {
-        fail WrongAnswer { shape, level }
-      }
+    case = Case { description: "{shape} at level {level}" }
+    case.check("group_count", groups.group_count(level) == plain.count)
+    case.check("cutoff", groups.cutoff(plain.count) == :at(last_merge))
+    if step == 3 {
+      case.check("all_groups", groups.all_groups(level).size == plain.count)
     }
-
-    if not has_same_originals(groups, plain, level) { fail WrongAnswer { shape, level } }
 
     grown = growth.last_where(each => each.level <= level)?.size else 1
-    if grown != plain.sizes[plain.root(0)] { fail WrongAnswer { shape, level } }
-    if step == 3 and groups.all_groups(level).size != plain.count {
-      fail WrongAnswer { shape, level }
-    }
+    case.check("growth", grown == plain.size_of(0))
+    check_groups(case, groups, plain, level)
+    check_originals(case, groups, plain, level)
 
     least_size = [2, 10, 1, keys / 3][step % 4]
-    if not has_same_strays(groups, plain, level, least_size) { fail WrongAnswer { shape, level } }
+    with_size = Case { description: "{case.description}, with a least size of {least_size}" }
+    check_strays(with_size, groups, plain, level, least_size)
   }
 }
 
-fn has_same_originals(groups: Groups<Int, Int>, plain: UnionFind, level: Int) -> Bool {
-  keys = adding_order(groups.key_count())
-  [0, keys.size / 2, keys.size - 1].all(
-    key => groups.original(key, level)
-      == keys.first_where(other => plain.root(other) == plain.root(key))
+fn check_groups(case: Case, groups: Groups<Int, Int>, plain: UnionFind, level: Int) {
+  keys = List.filled_by(groups.key_count(), key => key)
+  case.check(
+    "group",
+    groups.group(0, level) == keys.filter(key => plain.root(key) == plain.root(0)),
   )
+  for key in 0..keys.size by 7 {
+    root = plain.root(key)
+    other = (key + 1) % keys.size
+    is_together = plain.root(other) == root
+    case.check("group_size", groups.group_size(key, level) == plain.size_of(key))
+    case.check("are_together", groups.are_together(key, root, level))
+    case.check("are_together", groups.are_together(key, other, level) == is_together)
+    case.check("meeting", (groups.meeting(key, other) is :at(met) and met <= level) == is_together)
+  }
 }
 
-fn has_same_strays(
+fn check_originals(case: Case, groups: Groups<Int, Int>, plain: UnionFind, level: Int) {
+  keys = adding_order(groups.key_count())
+  for key in [0, keys.size / 2, keys.size - 1] {
+    first = keys.first_where(other => plain.root(other) == plain.root(key))
+    case.check("original", groups.original(key, level) == first)
+  }
+}
+
+fn check_strays(
+  case: Case,
   groups: Groups<Int, Int>,
   plain: UnionFind,
   level: Int,
   least_size: Int,
-) -> Bool {
+) {
   keys = List.filled_by(groups.key_count(), key => key)
-  is_stray = keys.map(key => plain.sizes[plain.root(key)] < least_size)
+  is_stray = keys.map(key => plain.size_of(key) < least_size)
   strays = keys.filter(key => is_stray[key])
   count = keys.count(key => plain.root(key) == key and not is_stray[key])
   totals = Totals { groups: count, keys: keys.size - strays.size }
+  case.check("strays", groups.strays(level, least_size) == strays)
+  case.check("large_groups", groups.large_groups(level, least_size).size == count)
+  case.check("totals", groups.totals(level, least_size) == totals)
 
   step = groups.profile(least_size).last_where(each => each.level <= level)
-  groups.strays(level, least_size) == strays
-    and groups.large_groups(level, least_size).size == count
-    and groups.totals(level, least_size) == totals
-    and Totals { groups: step?.groups else 0, keys: step?.keys else 0 } == totals
-    and groups.stretches(count, least_size).any(
-      stretch => (stretch.start is not :at(start) or start <= level)
-        and (stretch.end is not :at(end) or level < end)
-    )
-    and keys.all(
-      key => is_stray[key] == match groups.large_from(key, least_size) {
-        :at(lowest) => level < lowest
-        :always => false
-        :never | :unknown_key => true
-      }
-    )
+  case.check("profile", Totals { groups: step?.groups else 0, keys: step?.keys else 0 } == totals)
+
+  is_covered = groups.stretches(count, least_size).any(
+    stretch => (stretch.start is not :at(start) or start <= level)
+      and (stretch.end is not :at(end) or level < end)
+  )
+  case.check("stretches", is_covered)
+
+  for key in keys {
+    is_still_stray = match groups.large_from(key, least_size) {
+      :at(lowest) => level < lowest
+      :always => false
+      :never | :unknown_key => true
+    }
+
+    case.check("large_from", is_still_stray == is_stray[key])
+  }
 }
 
 // Returns the average time for one of `count` calls.

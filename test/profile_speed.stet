@@ -1,11 +1,11 @@
 // At any least size, the profile and the stretches take at most three times as long as listing all
 // groups. It takes a million keys to tell, since the slow part is waiting for memory.
 import thresholds { Groups, ProfileStep }
+import ./helpers/answers { Case }
 import ./helpers/stopwatch { time }
 
 const key_count = 1_000_000
 
-data WrongAnswer { least_size: Int }
 data TooSlow { least_size: Int, ms: Int, listing_ms: Int }
 
 fn draw(edit state: Int) -> Int {
@@ -27,9 +27,8 @@ fn random_tree() -> Groups<Int, Int> {
 fn check_steps(groups: Groups<Int, Int>, least_size: Int, count: Int, first: ProfileStep<Int>) {
   steps = groups.profile(least_size)
   last = ProfileStep { level: 999_998, groups: 1, keys: key_count }
-  if steps.size != count or steps.first() != first or steps.last() != last {
-    fail WrongAnswer { least_size }
-  }
+  case = Case { description: "a least size of {least_size}" }
+  case.check("profile", steps.size == count and steps.first() == first and steps.last() == last)
 }
 
 // Other scripts run beside this one, so the two calls take turns, and each one's best time counts.
@@ -45,7 +44,8 @@ fn check_time(groups: Groups<Int, Int>, least_size: Int, call: fn() -> Int) {
 
 fn main() {
   groups = random_tree()
-  if groups.all_groups(500_000).size != 500_055 { fail WrongAnswer { least_size: 1 } }
+  case = Case { description: "level 500,000" }
+  case.check("all_groups", groups.all_groups(500_000).size == 500_055)
   check_steps(groups, 333_333, 47_776, ProfileStep { level: 895_592, groups: 1, keys: 333_336 })
   check_steps(groups, 900_000, 7_429, ProfileStep { level: 987_910, groups: 1, keys: 900_028 })
   for least_size in [1, 2, 5, 20, 100, 1000, 30_000, 333_333, 900_000, key_count] {
