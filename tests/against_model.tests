@@ -1,7 +1,7 @@
+// Compares every answer with that of the model, which is all in model.tests.
 import random
-import thresholds { Cutoff, Groups, Growth, Meeting, Outcome, UnorderedLevel }
-import ./model { Link, Model, share_a_group }
-import ./strays_model { expect_same_strays }
+import thresholds { Groups, Growth, UnorderedLevel }
+import ./model { Layers, Link, Model, group_in, large_groups_in, strays_in, totals_in }
 
 // A step picks its keys and its level from two short lists, so most runs have cycles, repeats and
 // ties. Each list has one more item, which no step picks but the questions ask about.
@@ -30,18 +30,18 @@ const pairs: List<(Int, F64)> = [
 
 const lists: List<List<F64>> = [[], [0.0], [-0.0], [0.0, -1.0], [1.0], [0.0, nan], [-1.0]]
 
-test "after each step, every answer is the model's" (steps: Steps, seed: u64) {
+test "every answer is the model's after each step, for whole numbers" (steps: Steps, seed: u64) {
   compare_each_step(steps, seed, numbers, int_levels)
 }
 
-test "so it is for text keys and float levels, with both zeros, infinities and NaN" (
+test "every answer is the model's for text keys and floats, with both zeros, infinities and NaN" (
   steps: Steps,
   seed: u64,
 ) {
   compare_each_step(steps, seed, names, each(zeros, extremes))
 }
 
-test "so it is for levels that hold a float" (steps: Steps, seed: u64) {
+test "every answer is the model's for levels that hold a float" (steps: Steps, seed: u64) {
   compare_each_step(steps, seed, names, pairs)
   compare_each_step(steps, seed, numbers, lists)
 }
@@ -167,23 +167,8 @@ fn link_both<K: Key + Ordered + Copy + Owned, Level: Ordered + Copy + Owned>(
     return
   }
 
-  before = copy model
+  expect groups.link(link.a, link.b, link.level) == model.outcome(link)
   model.add_link(link)
-
-  // A link that changes nothing at its own level can't change anything at a higher one.
-  expected: Outcome<Level> = if before.groups(link.level) == model.groups(link.level) {
-    :redundant
-  } else if link.a == link.b {
-    :added_key
-  } else if before.levels()
-        .first_where(level => share_a_group(before.groups(level), link.a, link.b))
-      is some(level) {
-    :lowered(level)
-  } else {
-    :joined
-  }
-
-  expect groups.link(link.a, link.b, link.level) == expected
 }
 
 // Asks about each of the keys, whether or not it was added, at these levels and the links' own.
@@ -195,60 +180,48 @@ fn expect_same_answers<K: Key + Ordered + Copy + Owned, Level: Ordered + Copy + 
 ) {
   layers = model.layers(levels)
   expect groups.key_count() == model.keys.size
-  for (level, expected) in layers {
-    expect groups.all_groups(level) == expected and groups.group_count(level) == expected.size
+  for (level, listed) in layers.by_level {
+    expect groups.all_groups(level) == listed and groups.group_count(level) == listed.size
   }
 
-  for count in -1..=keys.size {
-    expect groups.cutoff(count) == cutoff_in(layers, model.keys.size, count)
-  }
-
+  for count in -1..=keys.size { expect groups.cutoff(count) == layers.cutoff(count) }
   for least_size in 0..=model.keys.size + 1 { expect_same_strays(groups, layers, keys, least_size) }
 
   for a in keys {
     expect groups.has(a) == model.keys.has(a)
-    expect groups.growth(a) == growth_in(layers, a)
-    for (level, expected) in layers {
-      group = expected.first_where(each => each.has(a))
+    expect groups.growth(a) == layers.growth(a)
+    for (level, listed) in layers.by_level {
+      group = group_in(listed, a)
       expect groups.group(a, level) == group and groups.group_size(a, level) == group?.size
       expect groups.original(a, level) == model.original(group else [])
-    }
-
-    for b in keys {
-      var meeting: Meeting<Level> = :apart
-      for _, (level, expected) in reverse layers {
-        is_together = share_a_group(expected, a, b)
-        expect groups.are_together(a, b, level) == is_together
-        if is_together {
-          meeting = if a == b { :same_key } else { :at(level) }
-        }
+      for b in keys {
+        expect groups.are_together(a, b, level) == (group?.has(b) else false)
       }
-
-      expect groups.meeting(a, b) == meeting
     }
+
+    for b in keys { expect groups.meeting(a, b) == layers.meeting(a, b) }
   }
 }
 
-fn cutoff_in<K: Owned, Level: Copy + Owned>(
-  layers: [(Level, List<List<K>>)],
-  key_count: Size,
-  count: Int,
-) -> Cutoff<Level> {
-  if count > key_count { return :out_of_reach }
-  if count == key_count { return :below_every_link }
-  (level, groups) = layers.first_where(layer => layer.1.size <= count) else return :out_of_reach
-  if groups.size == count { :at(level) } else { :skipped(level, groups.size) }
-}
-
-fn growth_in<K: Equal + Owned, Level: Copy + Owned>(
-  layers: [(Level, List<List<K>>)],
-  key: K,
-) -> List<Growth<Level>>? {
-  var steps = List<Growth<Level>>()
-  for (level, groups) in layers {
-    group = try groups.first_where(each => each.has(key))
-    if group.size > (steps.last()?.size else 1) { steps.push(Growth { level, size: group.size }) }
+fn expect_same_strays<K: Key + Ordered + Copy + Owned, Level: Ordered + Copy + Owned>(
+  groups: Groups<K, Level>,
+  layers: Layers<K, Level>,
+  keys: [K],
+  least_size: Int,
+) {
+  for (level, listed) in layers.by_level {
+    expect groups.large_groups(level, least_size) == large_groups_in(listed, least_size)
+    expect groups.strays(level, least_size) == strays_in(listed, least_size)
+    expect groups.totals(level, least_size) == totals_in(listed, least_size)
   }
 
-  steps
+  totals = layers.totals(least_size)
+  expect groups.profile(least_size) == totals.profile()
+  for count in -1..=layers.alone.size + 1 {
+    expect groups.stretches(count, least_size) == totals.stretches(count)
+  }
+
+  for key in keys {
+    expect groups.large_from(key, least_size) == layers.large_from(key, least_size)
+  }
 }
