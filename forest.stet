@@ -187,11 +187,13 @@ internal fn Forest.outgrowing_level(self, node: Size, size: Size) -> Level? {
     invariant @is_known_so_far(at, size, found)
     decreases headroom(@nodes, at)
 
+    // This node's children never take the group that far, so it has to follow its edge.
     proof @climbs_on(node, at, entered, size)
     (at, entered) = (edge.parent, edge.level)
     found = @level_from_children(at, size)
   }
 
+  // The climb has found a level, or else it's at the top and there is none.
   proof @climb_ends(node, at, entered, size, found)
 
   // The node may have entered this group only after it reached that size.
@@ -324,6 +326,8 @@ fn Forest.splice(edit self, a: Size, b: Size, level: Level) -> Level? {
       and pending == pending
     invariant is_zipping(old @nodes, a, b, level, @nodes, lower, upper, pending)
     invariant @is_sized_off_paths(lower, upper)
+
+    // The new link's level has gained an edge, and the pending one's has lost one.
     invariant trades_edges(old @nodes, @nodes, level, pending)
     decreases headroom(@nodes, lower) + headroom(@nodes, upper)
 

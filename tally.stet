@@ -96,6 +96,7 @@ internal fn Tally.put(edit self, key: K, weight: Size) {
   claim every other: K {
     @weight_of(other) == if other == key { weight } else { (old self).weight_of(other) }
   } by {
+    // Keys that are equal but not identical, such as 0.0 and -0.0, have one weight.
     equal_keys(old self, key)
   }
 
@@ -123,7 +124,7 @@ internal fn Tally.put(edit self, key: K, weight: Size) {
   } else if weight > 0 {
     branch.weight = weight
   } else if branch.left.pop_last() is some((previous, previous_weight)) {
-    prove previous < branch.key
+    prove previous < branch.key  // It came from the left side.
     (branch.key, branch.weight) = (previous, previous_weight)
     prove branch.is_ordered()  // No key was between the two.
   } else {
@@ -131,7 +132,7 @@ internal fn Tally.put(edit self, key: K, weight: Size) {
     return
   }
 
-  prove @has_sums_of(old self, key, change)
+  prove @has_sums_of(old self, key, change)  // Only that key's weight has changed.
   @rebalance()
   prove @has_sums_of(old self, key, change)  // Rotations change no sum.
 }

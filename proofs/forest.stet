@@ -389,6 +389,8 @@ proof fn displace<Level: Ordered + Copy + Owned>(
   } by {
     // Wherever the old edge counted, the new and lower one does.
     prove if level <= cut { pending <= cut }
+
+    // These give each leader that the two sides mention.
     top_after_reattach(before, after, lower, upper, pending, lower, cut)
     top_after_reattach(before, after, lower, upper, pending, x, cut)
     top_after_reattach(before, after, lower, upper, pending, y, cut)
@@ -425,6 +427,7 @@ proof fn zip_starts<Level: Ordered + Owned>(nodes: [Node<Level>], a: Int, b: Int
     level == level,
     top(nodes, a, level) != top(nodes, b, level)
   claim is_zipping(nodes, a, b, level, nodes, a, b, level) by {
+    // It's opaque, so the search would otherwise look inside it last.
     unfold is_zipping(nodes, a, b, level, nodes, a, b, level)
   }
 

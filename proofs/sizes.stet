@@ -164,7 +164,10 @@ proof fn Forest.child_size(self, node: Int, key: (Level, Size), level: Level) {
   prove every below: (Level, Size) {
     if @children[key.1].weight_of(below) > 0 { below <= limit }
   } by {
+    // Levels rise along a path. Spelling that out keeps an importer's search short.
     prove has_edge(@nodes, below.1, key.1, below.0) and below.0 < key.0
+
+    // So the first parts of the two keys settle it.
     prove below.0 < level
   }
 

@@ -164,6 +164,7 @@ proof fn has_the_step<K: Key + Ordered + Copy + Owned, Level: Ordered + Copy + O
   prove one.holds_until(first.get(at + 1)?.level, first[..at + 1], least_size)
   one.step_holds(first, at + 1, level, least_size)
   if at == second.size or not second[at].level <= level {
+    // The other profile would still have the totals from before this step.
     other.step_holds(second, at, level, least_size)
   } else if second[at].level == level {
     prove other.holds_until(second.get(at + 1)?.level, second[..at + 1], least_size)
@@ -219,6 +220,8 @@ proof fn same_stretch<K: Key + Ordered + Copy + Owned, Level: Ordered + Copy + O
 
   if at < first.size {
     ends_no_later(one, other, first[at], second[at], count, least_size)
+
+    // The same goes the other way around.
     ends_no_later(other, one, second[at], first[at], count, least_size)
   }
 }
@@ -243,6 +246,7 @@ proof fn starts_no_later<K: Key + Ordered + Copy + Owned, Level: Ordered + Copy 
   prove one.is_unbroken(first[at], count, least_size)
 
   if first[at].start is :at(start) {
+    // That level has the right number of groups, so some stretch of the second list covers it.
     prove start == start and other.large_group_count(start, least_size) == count
     if second.find_where(stretch => stretch.covers(start)) is some(found) {
       if at > 0 { prove other.is_unbroken(second[at - 1], count, least_size) }

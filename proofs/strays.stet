@@ -153,6 +153,7 @@ proof fn is_kept(n: Int, keeps: fn(Int) -> Bool, i: Int) {
   require 0 <= i < n, keeps(i)
   claim range_list(0, n).filter(keeps).has(i)
 
+  // This is where to find it.
   prove range_list(0, n)[i] == i
 }
 

@@ -104,8 +104,12 @@ proof fn Groups.stretches_go_on(
   prove @holds_until(steps.get(at + 1)?.level, steps[..at + 1], least_size) and keys <= step.keys
   prove step.level == step.level and (at == 0 or steps[at - 1].level < step.level)
   prove @large_group_count(step.level, least_size) == step.groups
+
+  // Facts about order are slow to find for levels with parts, so they're spelled out.
   prove every stretch in now_ended { stretch.end is :at(end) and end <= step.level }
-  prove are_in_order(now_ended)
+  prove are_in_order(now_ended)  // Any new one starts after the others end.
+
+  // A level that isn't NaN is either below the step, or at or above it.
   prove every level: Level {
     if level == level and not level < step.level { step.level <= level }
   }
