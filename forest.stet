@@ -181,23 +181,27 @@ internal fn Forest.outgrowing_level(self, node: Size, size: Size) -> Level? {
   proved require @is_valid(), node < @size(), size > 0
   claim @outgrows_at(node, size, result)
 
-  var at = node, entered: Level? = none, found = @level_from_children(node, size)
-  while found is none and @nodes[at].edge is some(edge) {
+  var at = node, entered: Level? = none
+  loop {
     invariant at < @size() and @has_climbed(node, at, entered, size)
-    invariant @is_known_so_far(at, size, found)
     decreases headroom(@nodes, at)
+
+    if @level_from_children(at, size) is some(level) {
+      // The node may have entered this group only after it reached that size.
+      proof @climb_ends(node, at, entered, size, level)
+      return if entered is some(later) and level < later { later } else { level }
+    }
+
+    edge = @nodes[at].edge else {
+      // At the top, the group has all the members that it will ever have.
+      proof @climb_ends(node, at, entered, size, none)
+      return none
+    }
 
     // This node's children never take the group that far, so it has to follow its edge.
     proof @climbs_on(node, at, entered, size)
     (at, entered) = (edge.parent, edge.level)
-    found = @level_from_children(at, size)
   }
-
-  // The climb has found a level, or else it's at the top and there is none.
-  proof @climb_ends(node, at, entered, size, found)
-
-  // The node may have entered this group only after it reached that size.
-  if entered is some(later) and found is some(level) and level < later { later } else { found }
 }
 
 // Returns `outgrowing_level` for every node, by the same climb. To be quick, it searches each list
