@@ -117,6 +117,10 @@ pub fn Groups.profile(self, least_size: Int) -> List<ProfileStep<Level>> {
 
   var changes = @changes(least_size)
   spec unsorted = changes
+
+  // A sort only promises an order if `<` is one. For levels that are lists of floats, that's slow
+  // to find unless it's said.
+  prove is_strict_weak_order(changes, (a, b) => a.level < b.level)
   changes.sort_by(change => change.level)
   proof @sorted_changes_add_up(unsorted, changes, least_size)
 

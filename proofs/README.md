@@ -8,7 +8,7 @@ That's why some steps are only there for importers. Most of them spell out a fac
 1. While you work, prove one function at a time with `stet prove NAME`. If a proof needs `--thorough`, add a step or a lemma to shorten it.
 2. Name a new law in `use_every_law`, in proved.stet, and make a new call in `use_every_call`, in types.stet. Otherwise it's proved only for Ints, and nothing fails.
 3. Run `stet prove --prune` on committed code, and treat its diff as suggestions. It only knows this project's types, so it also deletes steps that importers need. Take a deletion only if the checks below still pass and are no slower. A step that has a comment is never pruned.
-4. Run the checks below from the package's folder. The gate doesn't run the scripts in slow/, which release a program for each type that README.md lists. Use an empty cache, since yours can keep a proof that a new search wouldn't find. All of this takes about 20 minutes.
+4. Run the checks below from the package's folder. The gate doesn't run the scripts in slow/, which release a program for each type that README.md lists. Use an empty cache, since yours can keep a proof that a new search wouldn't find. All of this takes 10 to 20 minutes.
 
    ```sh
    export STET_CACHE=$(mktemp -d)
